@@ -1,0 +1,22 @@
+# Notes
+
+## Open questions about the spec
+- **May a final rule end a chain that another rule began?** "Never chained" is taken strictly: a
+  `:final` rule is only used alone. A rule marked `:last` has the looser meaning.
+- **What does "completely" mean for a tie?** It's taken to mean every rule of the tie, for the whole
+  quantity of every need for their items, even what is in stock. So a tie never converts 3 pairs out
+  of 10, and it's left alone if the list doesn't need one of its items.
+- **Should a need give up its best stand-in to spare a later need a shortage?** It doesn't. The
+  list's order and the ranks decide, so a plan may be short where other choices would fill it.
+- **What is a context limit?** It's taken to be tags that a rule requires or forbids, and not a cap
+  on how much may be replaced.
+
+## Rules that must always hold
+1. A one-way substitution is never used backward.
+2. A substitution marked as final is never chained.
+3. Replacements tied together are made completely or left alone.
+4. The revised list never uses more of anything than is in stock.
+5. A substitution is never made in a context that its rule doesn't allow.
+6. Everything I need is either covered, at the full ratio and with the whole kit, or reported short.
+
+## Other rules
