@@ -1,0 +1,108 @@
+// Checks the caller's rules once, and indexes them for planning.
+
+import ./rule { Rule }
+
+// A rule in one direction. A two-way rule has a second link, whose `from` and `to` are exchanged.
+pub data Link { rule: Rule, is_backward: Bool }
+
+// A position in a Rulebook's links. A lower one is preferred.
+pub type LinkId = Size
+
+// A two-way tie counts as one tie in each direction.
+pub data Tie { name: Text, is_backward: Bool }
+
+pub fn Link.tie(self) -> Tie? { Tie { name: try @rule.tie, is_backward: @is_backward } }
+
+pub table Fault    | reason: Str {
+  repeated_name    | "has the same name as an earlier rule"
+  no_stand_in      | "replaces its item with nothing"
+  repeated_item    | "names an item twice"
+  two_way_kit      | "is two-way, but only one item can be replaced at a time"
+  alone_in_tie     | "is the only rule in its tie"
+  mixed_tie        | "is in a tie that has both one-way and two-way rules"
+  same_item_in_tie | "replaces the same item as another rule in its tie"
+}
+
+pub data BadRule { rule: Text, fault: Fault }
+
+BadRule is Shown {
+  fn text(self) -> Text { "the rule \"{@rule}\" {@fault.reason}" }
+}
+
+pub type Rulebook {
+  links: List<Link>,
+  by_item: Map<Text, List<LinkId>>,
+  by_tie: Map<Tie, List<LinkId>>,
+}
+
+// Rules of equal rank are tried in the order that they're given.
+pub fn Rulebook.new(rules: [Rule]) -> Rulebook fails BadRule {
+  var names = Set<Text>()
+  for rule in rules {
+    if names.has(rule.name) { fail BadRule { rule: rule.name, fault: :repeated_name } }
+    if fault_in(rule) is some(fault) { fail BadRule { rule: rule.name, fault } }
+    names.add(rule.name)
+  }
+
+  links = ranked_links(rules)
+  var by_item = Map<Text, List<LinkId>>(), by_tie = Map<Tie, List<LinkId>>()
+  for id, link in links {
+    by_item.get_or_insert(link.rule.from.item, []).push(id)
+    if link.tie() is some(tie) { by_tie.get_or_insert(tie, []).push(id) }
+  }
+
+  for _, members in by_tie { check_tie(links, members) }
+  Rulebook { links, by_item, by_tie }
+}
+
+internal fn Rulebook.link(self, id: LinkId) -> read Link { @links[id] }
+
+// Returns the links that replace an item, best first.
+internal fn Rulebook.links_from(self, item: Str) -> [LinkId] {
+  from self
+
+  @by_item.get(item) else []
+}
+
+internal fn Rulebook.links_in(self, tie: Tie) -> [LinkId] {
+  from self
+
+  @by_tie.get(tie) else []
+}
+
+fn fault_in(rule: Rule) -> Fault? {
+  // Such a rule would report any shortage as covered.
+  if rule.to.is_empty() { return :no_stand_in }
+  parts = Set.of(rule.to.map(part => part.item))
+  if parts.size < rule.to.size or parts.has(rule.from.item) { return :repeated_item }
+  if rule.two_way and rule.to.size > 1 { return :two_way_kit }
+  none
+}
+
+fn ranked_links(rules: [Rule]) -> List<Link> {
+  var links = List<Link>()
+  for rule in rules.sorted_by(rule => rule.rank) {
+    links.push(Link { rule, is_backward: false })
+    if rule.two_way and rule.to is [other] {
+      links.push(Link { rule: Rule { ..rule, from: other, to: [rule.from] }, is_backward: true })
+    }
+  }
+
+  links
+}
+
+fn check_tie(links: [Link], members: [LinkId]) {
+  var items = Set<Text>()
+  for id in members {
+    rule = links[id].rule
+
+    // A misspelled tie would otherwise let this rule be applied without its partners.
+    if members.size == 1 { fail BadRule { rule: rule.name, fault: :alone_in_tie } }
+    if rule.two_way != links[members[0]].rule.two_way {
+      fail BadRule { rule: rule.name, fault: :mixed_tie }
+    }
+
+    if items.has(rule.from.item) { fail BadRule { rule: rule.name, fault: :same_item_in_tie } }
+    items.add(rule.from.item)
+  }
+}
