@@ -2,6 +2,8 @@
 
 pub module
 
+import ./core/plan as plans
+import ./core/planner
 import ./core/rule
 import ./core/rulebook
 
@@ -13,3 +15,10 @@ pub type Rule = rule.Rule
 pub type Rulebook = rulebook.Rulebook
 pub type BadRule = rulebook.BadRule
 pub type Fault = rulebook.Fault
+pub type Need = plans.Need
+pub type Plan = plans.Plan
+pub type Line = plans.Line
+pub type Shortage = plans.Shortage
+
+// Revises a list of needs to fit the stock. Earlier needs are served first.
+pub fn plan(needs: [Need], stock: Map<Text, Quantity>) -> Plan { planner.make_plan(needs, stock) }
