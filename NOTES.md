@@ -20,3 +20,5 @@
 6. Everything I need is either covered, at the full ratio and with the whole kit, or reported short.
 
 ## Other rules
+- A rule that would call for more of a part than an Int holds replaces only as much as fits.
+- Each need is rounded up by itself. What a batch could cover beyond one need isn't given to another.

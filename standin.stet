@@ -18,7 +18,11 @@ pub type Fault = rulebook.Fault
 pub type Need = plans.Need
 pub type Plan = plans.Plan
 pub type Line = plans.Line
+pub type Step = plans.Step
 pub type Shortage = plans.Shortage
 
-// Revises a list of needs to fit the stock. Earlier needs are served first.
-pub fn plan(needs: [Need], stock: Map<Text, Quantity>) -> Plan { planner.make_plan(needs, stock) }
+// Revises a list of needs to fit the stock. Earlier needs are served first. The context is a list
+// of tags, which rules test by `only_if` and `unless`.
+pub fn plan(book: Rulebook, needs: [Need], context: [Text], stock: Map<Text, Quantity>) -> Plan {
+  planner.make_plan(book, needs, context, stock)
+}

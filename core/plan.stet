@@ -1,6 +1,7 @@
 // What the caller asks for, and the revised list that answers it.
 
-import ./rule { Positive, Quantity }
+import ./rule { Amount, Positive, Quantity }
+import ./rulebook { Rulebook }
 import ./supply { Shelf, Supply }
 
 pub data Need {
@@ -14,12 +15,29 @@ pub fn Need.new(take item: Text, quantity: Quantity, take context: List<Text> = 
   Need { item, quantity, context }
 }
 
+// One substitution in a chain. With a kit, `to` is the part that the chain goes through.
+pub data Step { rule: Text, from: Amount, to: Amount, is_backward: Bool = false }
+
 // Something to take from stock.
 pub data Line {
   // The position of the need that this serves.
   need: Size,
   item: Text,
   quantity: Positive,
+  // The substitutions that lead from the needed item to this one. It's empty for the item itself.
+  chain: List<Step> = [],
+}
+
+// Prints as "200 oil for 250 butter [rule]", with a "for" for each step.
+Line is Shown {
+  fn text(self) -> Text {
+    var text = "{@quantity} {@item}"
+    for step in reverse @chain {
+      text.add(" for {step.from.quantity} {step.from.item} [{step.rule}]")
+    }
+
+    text
+  }
 }
 
 // The part of a need that nothing covers, in the needed item's own units.
@@ -34,13 +52,10 @@ pub data Plan {
 }
 
 // Writes out the plan in which each need gets the supply at the same position.
-pub fn write_up(needs: [Need], supplies: [Supply], take shelf: Shelf) -> Plan {
-  var lines = List<Line>(), shortages = List<Shortage>()
+pub fn write_up(book: Rulebook, needs: [Need], supplies: [Supply], take shelf: Shelf) -> Plan {
+  var lines = List<Line>(), shortages = List<Shortage>(), chain = List<Step>()
   for need, supply in supplies {
-    if supply.from_stock > 0 {
-      lines.push(Line { need, item: supply.item, quantity: supply.from_stock })
-    }
-
+    add_lines(edit lines, book, need, supply, edit chain)
     missing = needs[need].quantity - supply.covered()
     if missing > 0 {
       shortages.push(Shortage { need, item: supply.item, quantity: missing })
@@ -48,4 +63,32 @@ pub fn write_up(needs: [Need], supplies: [Supply], take shelf: Shelf) -> Plan {
   }
 
   Plan { lines, shortages, leftover: take shelf.items }
+}
+
+// `chain` is the steps that lead to this supply, and is left as it was found.
+fn add_lines(
+  edit lines: List<Line>,
+  book: Rulebook,
+  need: Size,
+  supply: Supply,
+  edit chain: List<Step>,
+) {
+  if supply.from_stock > 0 {
+    lines.push(Line { need, item: supply.item, quantity: supply.from_stock, chain })
+  }
+
+  for swap in supply.swaps {
+    link = book.link(swap.link)
+    for part in swap.parts {
+      chain.push(Step {
+        rule: link.rule.name,
+        from: Amount(supply.item, swap.replaced),
+        to: Amount(part.item, part.covered()),
+        is_backward: link.is_backward,
+      })
+
+      add_lines(edit lines, book, need, part, edit chain)
+      _ = chain.pop()
+    }
+  }
 }

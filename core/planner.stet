@@ -1,12 +1,28 @@
-// Decides which need gets stock first.
+// Decides which need gets stock first, and which of its rules is tried first.
 
 import ./plan { Need, Plan, write_up }
 import ./rule { Quantity }
+import ./rulebook { Rulebook }
+import ./search { Search }
 import ./supply { Shelf, Supply }
 
-pub fn make_plan(needs: [Need], stock: Map<Text, Quantity>) -> Plan {
+pub fn make_plan(
+  book: Rulebook,
+  needs: [Need],
+  context: [Text],
+  stock: Map<Text, Quantity>,
+) -> Plan {
   var shelf = Shelf { items: stock }, supplies = needs.map(need => Supply { item: need.item })
+
+  // This comes first, so that nothing is used as a stand-in while it's needed as itself.
   for at, need in needs { shelf.draw(edit supplies[at], need.quantity) }
 
-  write_up(needs, supplies, shelf)
+  for at, need in needs {
+    var search = Search(book, Set.of(context + need.context))
+    for id in book.links_from(need.item) {
+      search.apply(edit shelf, edit supplies[at], id, need.quantity)
+    }
+  }
+
+  write_up(book, needs, supplies, shelf)
 }

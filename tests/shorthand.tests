@@ -1,0 +1,39 @@
+// Lets a test write rules, needs and stock as short texts.
+
+import standin { Amount, Need, Plan, Quantity, Rule, Rulebook }
+
+// Reads "2 a, b" as two of a and one of b.
+fn amounts(text: Str) -> List<Amount> {
+  text.split(',').filter(piece => not piece.is_blank()).map(piece => {
+    (first, rest) = piece.trim().cut(' ')
+    item = rest else return Amount(first)
+    Amount(item, first.to_int() else panic("not a quantity"))
+  })
+}
+
+// Reads "2 a > 3 b, c" as a rule that's named "a>b".
+pub fn rule(text: Str) -> Rule {
+  (left, right) = text.cut('>')
+  from = amounts(left)[0]
+  to = amounts(right else panic("a rule has a >"))
+  Rule { name: "{from.item}>{to[0].item}", from, to }
+}
+
+pub fn needs_of(text: Str) -> List<Need> {
+  amounts(text).map(amount => Need(amount.item, amount.quantity))
+}
+
+pub fn stock_of(text: Str) -> Map<Text, Quantity> {
+  var stock = Map<Text, Quantity>()
+  for amount in amounts(text) { stock[amount.item] = amount.quantity }
+  stock
+}
+
+pub fn summary(plan: Plan) -> Text {
+  shortages = plan.shortages.map(shortage => "short {shortage.quantity} {shortage.item}")
+  (plan.lines.map(line => "{line}") + shortages).join("; ")
+}
+
+pub fn revised(rules: [Rule], needs: Str, stock: Str, context: List<Text> = []) -> Text {
+  summary(standin.plan(Rulebook(rules), needs_of(needs), context, stock_of(stock)))
+}
