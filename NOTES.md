@@ -22,3 +22,4 @@
 ## Other rules
 - A rule that would call for more of a part than an Int holds replaces only as much as fits.
 - Each need is rounded up by itself. What a batch could cover beyond one need isn't given to another.
+- A chain never comes back to an item that it has already replaced.

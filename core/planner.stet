@@ -3,7 +3,7 @@
 import ./plan { Need, Plan, write_up }
 import ./rule { Quantity }
 import ./rulebook { Rulebook }
-import ./search { Search }
+import ./search { Reach, Search }
 import ./supply { Shelf, Supply }
 
 pub fn make_plan(
@@ -19,8 +19,10 @@ pub fn make_plan(
 
   for at, need in needs {
     var search = Search(book, Set.of(context + need.context))
-    for id in book.links_from(need.item) {
-      search.apply(edit shelf, edit supplies[at], id, need.quantity)
+    for reach in Reach.all {
+      for id in book.links_from(need.item) {
+        search.apply(edit shelf, edit supplies[at], id, need.quantity, reach)
+      }
     }
   }
 

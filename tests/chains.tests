@@ -1,0 +1,66 @@
+import standin { Chaining, Rule }
+import ./shorthand { revised, rule }
+
+test "a missing stand-in is replaced in turn, and the ratios multiply" {
+  expect revised([rule("a > 2 b"), rule("b > 3 c")], "2 a", "b, 99 c")
+    == "1 b for 2 a [a>b]; 9 c for 3 b [b>c] for 2 a [a>b]"
+}
+
+test "one unit can be made up from several stand-ins" {
+  expect revised([rule("a > 3 b"), rule("b > c"), rule("b > d")], "2 a", "b, c, 3 d")
+    == "1 b for 1 a [a>b]; 1 c for 1 b [b>c] for 1 a [a>b]; 1 d for 1 b [b>d] for 1 a [a>b]; short 1 a"
+}
+
+test "nothing follows a final rule or a last one" {
+  rules = [Rule { ..rule("a > b"), chaining: each(Chaining.final, Chaining.last) }, rule("b > c")]
+  expect revised(rules, "2 a", "b, 9 c") == "1 b for 1 a [a>b]; short 1 a"
+}
+
+test "a last rule can end a chain, and a final one can't" {
+  expect revised([rule("a > b"), Rule { ..rule("b > c"), chaining: :final }], "a", "c")
+    == "short 1 a"
+  expect revised([rule("a > b"), Rule { ..rule("b > c"), chaining: :last }], "a", "c")
+    == "1 c for 1 b [b>c] for 1 a [a>b]"
+}
+
+test "every step has to go the right way, and suit the context" {
+  expect revised([rule("a > b"), rule("c > b")], "a", "c") == "short 1 a"
+  rules = [rule("a > b"), Rule { ..rule("b > c"), unless: ["wet"] }]
+  expect revised(rules, "a", "c", ["wet"]) == "short 1 a"
+}
+
+test "a stand-in that's in stock beats a better one that needs a chain" {
+  rules = [rule("a > b"), rule("a > c"), rule("b > d"), rule("kit > a, z")]
+  expect revised(rules, "2 a", "c, 9 d") == "1 d for 1 b [b>d] for 1 a [a>b]; 1 c for 1 a [a>c]"
+  expect revised(rules, "2 kit", "c, 9 d, z")
+    == "1 c for 1 a [a>c] for 1 kit [kit>a]; 1 z for 1 kit [kit>a]; short 1 kit"
+}
+
+test "a stand-in that's partly in stock is only rounded up once" {
+  expect revised([rule("3 a > 2 b"), rule("b > c")], "3 a", "b, c")
+    == "1 b for 3 a [a>b]; 1 c for 1 b [b>c] for 3 a [a>b]"
+}
+
+test "a loop of rules can't stretch an item into more of itself" {
+  expect revised([rule("a > 4 b"), rule("2 b > c"), rule("2 c > b")], "a", "3 b") == "short 1 a"
+}
+
+test "a part's stand-in leaves the rest of its kit alone" {
+  expect revised([rule("a > b, d"), rule("b > d"), rule("b > e")], "a", "d, e")
+    == "1 e for 1 b [b>e] for 1 a [a>b]; 1 d for 1 a [a>b]"
+}
+
+test "a chain that an incomplete kit gave up serves the next rule" {
+  rules = [rule("a > b, z"), rule("a > c"), rule("c > b"), rule("b > d"), rule("d > e")]
+  expect revised(rules, "2 a", "e")
+    == "1 e for 1 d [d>e] for 1 b [b>d] for 1 c [c>b] for 1 a [a>c]; short 1 a"
+}
+
+test "a family of parts that all replace each other doesn't take forever" {
+  var rules = List<Rule>()
+  for i in 0..25 {
+    for j in 0..i { rules.push(Rule { ..rule("p{i} > p{j}"), two_way: true }) }
+  }
+
+  expect revised(rules, "5 p0", "2 p24") == "2 p24 for 2 p0 [p24>p0]; short 3 p0"
+}
