@@ -16,12 +16,59 @@ pub type Search {
   // The links whose chains have run out. Skipping them keeps the search from walking every path
   // through a family of parts that all replace each other.
   spent: Set<LinkId> = Set(),
+  // Whether an item that had run out has been given back, so that a spent link might work now.
+  has_restocked: Bool = false,
 }
 
 pub fn Search.new(book: Rulebook, take context: Set<Text>) -> Search { Search { book, context } }
 
 // Adds stand-ins to a supply by one link, until it covers `target` or they run out.
 pub fn Search.apply(
+  edit self,
+  edit shelf: Shelf,
+  edit supply: Supply,
+  id: LinkId,
+  target: Quantity,
+  reach: Reach,
+) {
+  @attempt(edit shelf, edit supply, id, target, reach)
+  if not @has_restocked { return }
+
+  // If a kit's parts share a stand-in, the first part may have taken all of it and starved the
+  // rest, where asking for less would have worked. So see whether one more fits, and then bisect.
+  var step = target - supply.covered()
+  if @retry(edit shelf, edit supply, id, min(step, 1), reach) {
+    while step > 1 {
+      step = step.ceil_div(2)
+      _ = @retry(edit shelf, edit supply, id, min(step, target - supply.covered()), reach)
+    }
+  }
+
+  @forget_spent()
+}
+
+// Searches afresh for a stand-in for this much more, and returns whether any was found.
+fn Search.retry(
+  edit self,
+  edit shelf: Shelf,
+  edit supply: Supply,
+  id: LinkId,
+  more: Quantity,
+  reach: Reach,
+) -> Bool {
+  before = supply.covered()
+  @forget_spent()
+  @attempt(edit shelf, edit supply, id, before + more, reach)
+  supply.covered() > before
+}
+
+fn Search.forget_spent(edit self) {
+  @spent = Set()
+  @has_restocked = false
+}
+
+// Asks a link for all that's missing at once, and keeps as much as it gives.
+fn Search.attempt(
   edit self,
   edit shelf: Shelf,
   edit supply: Supply,
@@ -70,7 +117,7 @@ fn Search.follow(edit self, edit shelf: Shelf, edit supply: Supply, target: Quan
     for id in @book.links_from(supply.item) {
       if supply.covered() >= target { return }
       if @book.link(id).rule.chaining.may_follow {
-        @apply(edit shelf, edit supply, id, target, reach)
+        @attempt(edit shelf, edit supply, id, target, reach)
       }
     }
   }
@@ -102,6 +149,7 @@ fn Search.trim(edit self, edit shelf: Shelf, edit supply: Supply, target: Quanti
   }
 
   supply.swaps.retain(swap => swap.replaced > 0)
+  if excess > 0 and shelf.left(supply.item) == 0 { @has_restocked = true }
   shelf.put_back(edit supply, target)
 }
 

@@ -1,5 +1,5 @@
-import standin { Chaining, Rule }
-import ./shorthand { revised, rule }
+import standin { Chaining, Rule, Rulebook }
+import ./shorthand { needs_of, revised, rule, stock_of }
 
 test "a missing stand-in is replaced in turn, and the ratios multiply" {
   expect revised([rule("a > 2 b"), rule("b > 3 c")], "2 a", "b, 99 c")
@@ -63,4 +63,19 @@ test "a family of parts that all replace each other doesn't take forever" {
   }
 
   expect revised(rules, "5 p0", "2 p24") == "2 p24 for 2 p0 [p24>p0]; short 3 p0"
+}
+
+test "two parts of a kit share a scarce stand-in" {
+  rules = [rule("top > a"), rule("a > b, c"), rule("b > d"), rule("c > 2 d")]
+  stock = each(1..32)
+  plan = standin.plan(Rulebook(rules), needs_of(each("10 a", "10 top")), [], stock_of("{stock} d"))
+  expect plan.shortages.sum(shortage => shortage.quantity) == 10 - stock / 3
+  expect plan.leftover.get("d") == stock % 3
+}
+
+test "sharing a stand-in is quick for any quantity" {
+  rules = [rule("a > b, c"), rule("b > c")]
+  most = Int.max_value()
+  plan = standin.plan(Rulebook(rules), needs_of("{most} a"), [], stock_of("{most} c"))
+  expect plan.lines.map(line => line.quantity) == [most / 2, most / 2]
 }
