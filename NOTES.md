@@ -23,3 +23,6 @@
 - A rule that would call for more of a part than an Int holds replaces only as much as fits.
 - Each need is rounded up by itself. What a batch could cover beyond one need isn't given to another.
 - A chain never comes back to an item that it has already replaced.
+- Once a tie has replaced an item, no other tie that includes that item is made.
+- Stock that a tie frees goes first to the needs further down the list, and then to earlier ones
+  that were left short.

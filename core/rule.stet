@@ -40,6 +40,9 @@ pub fn Rule.suits(self, context: Set<Text>) -> Bool {
   @only_if.all(tag => context.has(tag)) and not @unless.any(tag => context.has(tag))
 }
 
+// A tie is made for the list as a whole, so its rules only replace items that are on the list.
+internal fn Rule.can_continue_chain(self) -> Bool { @chaining.may_follow and @tie is none }
+
 // Returns how much of `part` it takes to replace this much of the rule's item.
 pub fn Rule.takes(self, part: Amount, replaced: Quantity) -> i128 {
   claim @is_enough(part, result, replaced) and not @is_enough(part, result - 1, replaced)

@@ -116,7 +116,7 @@ fn Search.follow(edit self, edit shelf: Shelf, edit supply: Supply, target: Quan
   for reach in Reach.all {
     for id in @book.links_from(supply.item) {
       if supply.covered() >= target { return }
-      if @book.link(id).rule.chaining.may_follow {
+      if @book.link(id).rule.can_continue_chain() {
         @attempt(edit shelf, edit supply, id, target, reach)
       }
     }

@@ -47,3 +47,19 @@ pub fn Shelf.put_back(edit self, edit supply: Supply, target: Quantity) {
   @items[supply.item] = @left(supply.item) + quantity
   supply.from_stock -= quantity
 }
+
+// Puts back all that a supply and its stand-ins hold. The supply then no longer counts.
+pub fn Shelf.release(edit self, supply: Supply) {
+  if supply.from_stock > 0 { @items[supply.item] = @left(supply.item) + supply.from_stock }
+  for swap in supply.swaps {
+    for part in swap.parts { @release(part) }
+  }
+}
+
+// Undoes `release`.
+pub fn Shelf.reclaim(edit self, supply: Supply) {
+  if supply.from_stock > 0 { @items[supply.item] = @left(supply.item) - supply.from_stock }
+  for swap in supply.swaps {
+    for part in swap.parts { @reclaim(part) }
+  }
+}

@@ -1,0 +1,69 @@
+import standin { Need, Rule, Rulebook }
+import ./shorthand { revised, rule, stock_of, summary }
+
+fn tied(text: Str, tie: Str = "pair") -> Rule { Rule { ..rule(text), tie } }
+
+const pair: List<Rule> = [tied("a > x"), tied("b > y")]
+
+test "a tie replaces all of its items, even those in stock" {
+  expect revised(pair, "2 a, 3 b", "a, 3 b, 9 x, 9 y") == "2 x for 2 a [a>x]; 3 y for 3 b [b>y]"
+}
+
+test "a tie isn't made if nothing is missing" {
+  expect revised(pair, "a, b", "a, b, x, y") == "1 a; 1 b"
+}
+
+test "a tie that's one short is left alone" {
+  expect revised(pair, "2 a, 3 b", "a, 3 b, 9 x, 2 y") == "1 a; 3 b; short 1 a"
+  expect revised(pair, "a, b, b", "2 b, x, y") == "1 b; 1 b; short 1 a"
+}
+
+test "a tie is left alone if one of its items isn't needed" {
+  expect revised(pair, "a", "x, y") == "short 1 a"
+  plan = standin.plan(Rulebook(pair), [Need("a", 1), Need("b", 0)], [], stock_of("x, y"))
+  expect summary(plan) == "short 1 a"
+}
+
+test "a tie is left alone if one need's context forbids it" {
+  book = Rulebook([tied("a > x"), Rule { ..tied("b > y"), unless: ["wet"] }])
+  needs = [Need("a", 1), Need("b", 1), Need("b", 1, ["wet"])]
+  expect summary(standin.plan(book, needs, [], stock_of("2 b, x, 2 y"))) == "1 b; 1 b; short 1 a"
+}
+
+test "a tie takes its turn by rank, and the next rule is tried if it fails" {
+  expect revised([rule("a > z")] + pair, "a, b", "b, x, y, z") == "1 z for 1 a [a>z]; 1 b"
+  rules = pair + [rule("a > z")]
+  expect revised(rules, "a, b", "b, x, y, z") == "1 x for 1 a [a>x]; 1 y for 1 b [b>y]"
+  expect revised(rules, "a, b", "b, x, z") == "1 z for 1 a [a>z]; 1 b"
+}
+
+test "a tie can use its members' earlier stand-ins, and restores them if it fails" {
+  rules = pair + [rule("b > x")]
+  expect revised(rules, "b, a", "x, y") == "1 y for 1 b [b>y]; 1 x for 1 a [a>x]"
+  preferred = [rule("b > x")] + pair
+  expect revised(preferred, "b, a", "x, y") == "1 y for 1 b [b>y]; 1 x for 1 a [a>x]"
+  expect revised(preferred, "b, a", "x") == "1 x for 1 b [b>x]; short 1 a"
+}
+
+test "a second tie can't break the first" {
+  rules = pair + [tied("b > v", "other"), tied("c > w", "other")]
+  expect revised(rules, "a, b, c", "b, v, w, x, y")
+    == "1 x for 1 a [a>x]; 1 y for 1 b [b>y]; short 1 c"
+}
+
+test "what a tie frees can serve a need that was left short" {
+  expect revised(pair + [rule("c > b")], "c, a, b", "b, x, y")
+    == "1 b for 1 c [c>b]; 1 x for 1 a [a>x]; 1 y for 1 b [b>y]"
+}
+
+test "a tied rule can start a chain, but not continue one" {
+  expect revised(pair + [rule("x > z")], "a, b", "b, y, z")
+    == "1 z for 1 x [x>z] for 1 a [a>x]; 1 y for 1 b [b>y]"
+  expect revised(pair + [rule("c > a")], "c, b", "b, x, y") == "1 b; short 1 c"
+}
+
+test "a two-way tie goes backward as a whole, and never half each way" {
+  rules = pair.map(one => Rule { ..one, two_way: true })
+  expect revised(rules, "x, y", "a, b, y") == "1 a for 1 x [a>x]; 1 b for 1 y [b>y]"
+  expect revised(rules, "a, y", "b, x") == "short 1 a; short 1 y"
+}
