@@ -1,0 +1,136 @@
+// Judges plans for random problems by the spec's words, using none of the package's own logic.
+
+import standin { Amount, Line, Need, Plan, Rule, Step }
+import ./worlds { World }
+
+const world_count = 20_000
+
+test "every plan keeps the rules" {
+  var chained = 0, backward = 0, tied = 0
+  for seed in 0..world_count {
+    world = World(seed)
+    plan = world.plan()
+    judge_stock(world, plan)
+    for at, need in world.needs {
+      short = plan.shortages.filter(shortage => shortage.need == at)
+      expect short.all(shortage => shortage.item == need.item)
+      covered = judge_cover(world, plan.lines.filter(line => line.need == at), need.item, depth: 0)
+      expect covered + short.sum(shortage => shortage.quantity) == need.quantity
+    }
+
+    for line in plan.lines {
+      judge_chain(world, line)
+      if line.chain.size > 1 { chained += 1 }
+      for step in line.chain {
+        judge_tie(world, plan, step)
+        if step.is_backward { backward += 1 }
+        if rule_of(world, step).tie is not none { tied += 1 }
+      }
+    }
+  }
+
+  // The worlds have to reach the cases that the rules are about.
+  expect chained > 200 and backward > 200 and tied > 200
+}
+
+test "with one-for-one rules, a need is only short if nothing that it could use is left" {
+  for seed in 0..world_count {
+    var world = World(seed)
+    for edit rule in world.rules {
+      rule.from.quantity = 1
+      rule.to = [Amount(rule.to[0].item)]
+    }
+
+    plan = world.plan()
+    for shortage in plan.shortages {
+      expect not reaches_leftover(world, plan, world.needs[shortage.need], [shortage.item])
+    }
+  }
+}
+
+// Tries every chain of untied rules that continues this one.
+fn reaches_leftover(world: World, plan: Plan, need: Need, path: List<Text>) -> Bool {
+  item = path[path.size - 1]
+  if (plan.leftover.get(item) else 0) > 0 { return true }
+  for rule in world.rules {
+    if rule.tie is not none or not is_allowed(world, need, rule) { continue }
+    if rule.chaining is :final and path.size > 1 { continue }
+    if rule.from.item != item and not (rule.two_way and rule.to[0].item == item) { continue }
+    next = if rule.from.item == item { rule.to[0].item } else { rule.from.item }
+    if (plan.leftover.get(next) else 0) > 0 { return true }
+    if rule.chaining is not :allowed or path.has(next) { continue }
+    if reaches_leftover(world, plan, need, path + [next]) { return true }
+  }
+
+  false
+}
+
+fn rule_of(world: World, step: Step) -> Rule {
+  world.rules.first_where(rule => rule.name == step.rule) else panic("no such rule")
+}
+
+fn is_allowed(world: World, need: Need, rule: Rule) -> Bool {
+  tags = world.context + need.context
+  rule.only_if.all(tag => tags.has(tag)) and tags.all(tag => not rule.unless.has(tag))
+}
+
+fn judge_stock(world: World, plan: Plan) {
+  var accounted = copy plan.leftover
+  for line in plan.lines { accounted.get_or_insert(line.item, 0) += line.quantity }
+  expect accounted == world.stock
+}
+
+fn judge_chain(world: World, line: Line) {
+  for at, step in line.chain {
+    rule = rule_of(world, step)
+    expect rule.two_way or not step.is_backward
+    expect rule.chaining is not :final or line.chain.size == 1
+    expect rule.chaining is not :last or at == line.chain.size - 1
+    expect rule.tie is none or at == 0
+    expect is_allowed(world, world.needs[line.need], rule)
+    expect line.chain[..=at].all(earlier => earlier.from.item != step.to.item)
+  }
+}
+
+fn judge_tie(world: World, plan: Plan, step: Step) {
+  tie = rule_of(world, step).tie else return
+  for partner in world.rules.filter(rule => rule.tie == tie) {
+    item = if step.is_backward { partner.to[0].item } else { partner.from.item }
+    lines = plan.lines.filter(line => world.needs[line.need].item == item)
+    expect not lines.is_empty() and plan.shortages.all(shortage => shortage.item != item)
+    expect lines.all(line => line.chain.first()?.rule == partner.name)
+  }
+}
+
+// Returns how much of an item some lines cover, given that their chains reach it after `depth`
+// steps. It expects each kit to be whole, with exactly the quantities that its ratio calls for.
+fn judge_cover(world: World, lines: [Line], item: Str, depth: Size) -> Int {
+  own = lines.filter(line => line.chain.size == depth)
+  expect own.size <= 1 and own.all(line => line.item == item)
+  var covered = own.sum(line => line.quantity)
+  for _, kit in lines
+      .filter(line => line.chain.size > depth)
+      .group_by(line => line.chain[depth].rule) {
+    step = kit[0].chain[depth]
+    rule = rule_of(world, step)
+    from = if step.is_backward { rule.to[0] } else { rule.from }
+    parts: List<Amount> = if step.is_backward { [rule.from] } else { rule.to }
+    expect from.item == item and step.from.item == item
+    expect kit.all(line => parts.any(part => part.item == line.chain[depth].to.item))
+    for part in parts {
+      due = if rule.in_batches {
+        step.from.quantity.ceil_div(from.quantity) * part.quantity
+      } else {
+        (step.from.quantity * part.quantity).ceil_div(from.quantity)
+      }
+
+      through = kit.filter(line => line.chain[depth].to.item == part.item)
+      expect through.all(line => line.chain[depth] == Step { ..step, to: Amount(part.item, due) })
+      expect judge_cover(world, through, part.item, depth + 1) == due
+    }
+
+    covered += step.from.quantity
+  }
+
+  covered
+}

@@ -1,0 +1,72 @@
+// Makes random planning problems, with so few items that their rules overlap and loop.
+
+import random
+import standin { Amount, Chaining, Need, Plan, Quantity, Rule, Rulebook }
+
+pub data World {
+  rules: List<Rule>,
+  needs: List<Need>,
+  context: List<Text>,
+  stock: Map<Text, Quantity>,
+}
+
+pub fn World.plan(self) -> Plan { standin.plan(Rulebook(@rules), @needs, @context, @stock) }
+
+pub fn World.new(seed: Size) -> World {
+  var rng = random.new(u64(seed)), rules = List<Rule>()
+  for at in 0..rng.below(12) {
+    items = shuffled_items(edit rng)
+    rules.push(random_rule(edit rng, "r{at}", items, two_way: rng.below(4) == 0))
+  }
+
+  for tie in 0..rng.below(4) {
+    items = shuffled_items(edit rng)
+    two_way = rng.below(3) == 0
+    for at in 0..2 + rng.below(2) {
+      rules.push(Rule {
+        ..random_rule(edit rng, "t{tie}.{at}", items[at..], two_way),
+        tie: "t{tie}",
+      })
+    }
+  }
+
+  var needs = List<Need>(), stock = Map<Text, Quantity>()
+  for _ in 0..rng.below(7) {
+    needs.push(Need(shuffled_items(edit rng)[0], rng.below(7), tags(edit rng, one_in: 4)))
+  }
+
+  for item in shuffled_items(edit rng) {
+    most = if rng.below(2) == 0 { 5 } else { 30 }
+    if rng.below(3) > 0 { stock[item] = rng.below(most) }
+  }
+
+  World { rules, needs, context: tags(edit rng, one_in: 3), stock }
+}
+
+// The rule replaces the first of the items with some of the next ones.
+fn random_rule(edit rng: random.Rng, name: Str, items: [Text], two_way: Bool) -> Rule {
+  amounts = items.map(item => Amount(item, 1 + rng.below(3)))
+  parts = if two_way { 1 } else { [1, 1, 2, 3][rng.below(4)] }
+  Rule {
+    name,
+    from: amounts[0],
+    to: amounts[1..=parts],
+    rank: rng.below(3),
+    in_batches: rng.below(4) == 0,
+    two_way,
+    chaining: if rng.below(2) == 0 { :allowed } else { Chaining.all[rng.below(3)] },
+    only_if: tags(edit rng, one_in: 10),
+    unless: tags(edit rng, one_in: 10),
+  }
+}
+
+fn shuffled_items(edit rng: random.Rng) -> List<Text> {
+  var items: List<Text> = ["a", "b", "c", "d", "e", "f"]
+  rng.shuffle(edit items)
+  items
+}
+
+fn tags(edit rng: random.Rng, one_in: Int) -> List<Text> {
+  all: List<Text> = ["hot", "wet"]
+  all.filter(_ => rng.below(one_in) == 0)
+}
