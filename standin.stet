@@ -2,6 +2,7 @@
 
 pub module
 
+import ./core/job { Job }
 import ./core/plan as plans
 import ./core/planner
 import ./core/rule
@@ -24,5 +25,5 @@ pub type Shortage = plans.Shortage
 // Revises a list of needs to fit the stock. Earlier needs are served first. The context is a list
 // of tags, which rules test by `only_if` and `unless`.
 pub fn plan(book: Rulebook, needs: [Need], context: [Text], stock: Map<Text, Quantity>) -> Plan {
-  planner.make_plan(book, needs, context, stock)
+  planner.make_plan(Job(book, needs, context), stock)
 }

@@ -36,7 +36,7 @@ pub data Rule {
   tie: Text? = none,
 }
 
-pub fn Rule.suits(self, context: Set<Text>) -> Bool {
+pub fn Rule.suits(self, context: [Text]) -> Bool {
   @only_if.all(tag => context.has(tag)) and not @unless.any(tag => context.has(tag))
 }
 

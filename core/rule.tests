@@ -25,8 +25,8 @@ test "the largest quantities don't overflow" {
 
 test "a context needs every required tag, and no forbidden one" {
   rule = Rule { ..scaled, only_if: ["baking", "sweet"], unless: ["pastry", "frosting"] }
-  expect rule.suits(Set.of(["sweet", "baking", "vegan"]))
-  expect not rule.suits(Set.of(["baking"]))
-  expect not rule.suits(Set.of(["baking", "sweet", "frosting"]))
-  expect scaled.suits(Set())
+  expect rule.suits(["sweet", "baking", "vegan"])
+  expect not rule.suits(["baking"])
+  expect not rule.suits(["baking", "sweet", "frosting"])
+  expect scaled.suits([])
 }

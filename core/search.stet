@@ -10,7 +10,7 @@ pub type Reach = direct | chained
 
 pub type Search {
   book: read Rulebook,
-  context: Set<Text>,
+  context: List<Text>,
   // The items that the current chain is replacing, which it may not come back to.
   path: Set<Text> = Set(),
   // The links whose chains have run out. Skipping them keeps the search from walking every path
@@ -20,7 +20,7 @@ pub type Search {
   has_restocked: Bool = false,
 }
 
-pub fn Search.new(book: Rulebook, take context: Set<Text>) -> Search { Search { book, context } }
+pub fn Search.new(book: Rulebook, take context: List<Text>) -> Search { Search { book, context } }
 
 // Adds stand-ins to a supply by one link, until it covers `target` or they run out.
 pub fn Search.apply(
