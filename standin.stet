@@ -3,7 +3,7 @@
 pub module
 
 import ./core/job { Job }
-import ./core/plan as plans
+import ./core/plan as plans { used }
 import ./core/planner
 import ./core/rule
 import ./core/rulebook
@@ -25,5 +25,11 @@ pub type Shortage = plans.Shortage
 // Revises a list of needs to fit the stock. Earlier needs are served first. The context is a list
 // of tags, which rules test by `only_if` and `unless`.
 pub fn plan(book: Rulebook, needs: [Need], context: [Text], stock: Map<Text, Quantity>) -> Plan {
+  // The lines never use more than is in stock, and the leftover is exactly the rest.
+  claim every item: Text { used(result.lines, item) <= (stock.get(item) else 0) }
+  claim every item: Text {
+    used(result.lines, item) + (result.leftover.get(item) else 0) == (stock.get(item) else 0)
+  }
+
   planner.make_plan(Job(book, needs, context), stock)
 }

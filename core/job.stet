@@ -3,7 +3,7 @@
 import ./plan { Need }
 import ./rulebook { LinkId, Rulebook, Tie }
 import ./search { Reach, Search }
-import ./supply { Shelf, Supply }
+import ./supply { Shelf, Supply, held }
 
 pub type Job {
   pub readonly book: read Rulebook,
@@ -12,6 +12,9 @@ pub type Job {
   // Where each item is in the list. A need for none of an item is left out.
   positions: Map<Text, List<Size>>,
 }
+  claim every item, ats in @positions {
+    is_rising(ats) and every at in ats { at < @needs.size and @needs[at].asks_for(item) }
+  }
 
 // A need that a tie applies to, and the tie's link for it.
 pub data Member { need: Size, link: LinkId }
@@ -19,6 +22,10 @@ pub data Member { need: Size, link: LinkId }
 pub fn Job.new(book: Rulebook, needs: [Need], context: [Text]) -> Job {
   var positions = Map<Text, List<Size>>()
   for at, need in needs {
+    invariant every item, ats in positions {
+      is_rising(ats) and every done in ats { done < at and needs[done].asks_for(item) }
+    }
+
     if need.quantity > 0 { positions.get_or_insert(need.item, []).push(at) }
   }
 
@@ -29,9 +36,20 @@ pub fn Job.search_for(self, need: Size) -> Search { Search(@book, @context + @ne
 
 // Returns none if one of the tie's rules has nothing to replace.
 pub fn Job.members(self, tie: Tie) -> List<Member>? {
+  claim if result is some(found) { @are_members(found) }
+
   var members = List<Member>()
-  for link in @book.links_in(tie) {
-    for need in try @positions.get(@book.link(link).rule.from.item) {
+  links = @book.links_in(tie)
+  for at, link in links {
+    invariant @are_members(members) and every member in members { links[..at].has(member.link) }
+
+    needs = try @positions.get(@book.link(link).rule.from.item)
+    for next, need in needs {
+      invariant @are_members(members)
+      invariant every member in members {
+        links[..at].has(member.link) or (member.link == link and needs[..next].has(member.need))
+      }
+
       members.push(Member { need, link })
     }
   }
@@ -41,9 +59,28 @@ pub fn Job.members(self, tie: Tie) -> List<Member>? {
 
 // Draws a new supply for each member, by its link alone. Some may fall short.
 pub fn Job.draw_for(self, edit shelf: Shelf, members: [Member], farthest: Reach) -> List<Supply> {
+  proved require @are_members(members)
+  claim result.size == members.size
+    and every at, supply in result { @fits(members[at].need, supply) }
+  claim every item: Text {
+    shelf.left(item) + held(result, item) == (old shelf).left(item)
+  }
+
   var supplies = members.map(member => Supply { item: @needs[member.need].item })
   for reach in Reach.all {
+    invariant supplies.size == members.size
+      and every i, supply in supplies { @fits(members[i].need, supply) }
+    invariant every item: Text {
+      shelf.left(item) + held(supplies, item) == (old shelf).left(item)
+    }
+
     for at, member in members {
+      invariant supplies.size == members.size
+        and every i, supply in supplies { @fits(members[i].need, supply) }
+      invariant every item: Text {
+        shelf.left(item) + held(supplies, item) == (old shelf).left(item)
+      }
+
       var search = @search_for(member.need)
       search.apply(edit shelf, edit supplies[at], member.link, @needs[member.need].quantity, reach)
     }
@@ -60,4 +97,28 @@ pub fn Job.covers_all(self, members: [Member], supplies: [Supply]) -> Bool {
   }
 
   true
+}
+
+// The supply is of the need's item, keeps to the rules, and covers no more than is needed.
+pub spec fn Job.fits(self, need: Int, supply: Supply) -> Bool {
+  0 <= need < @needs.size
+    and supply.item == @needs[need].item
+    and supply.total() <= @needs[need].quantity
+    and supply.is_sound(@book, @context + @needs[need].context)
+}
+
+// Each link is for its need's item, and no need is listed twice.
+pub spec fn Job.are_members(self, members: [Member]) -> Bool {
+  (every member in members {
+    member.need < @needs.size and @book.replaces(member.link, @needs[member.need].item)
+  })
+    and every i in 0..members.size {
+      every j in 0..i { members[i].need != members[j].need }
+    }
+}
+
+spec fn is_rising(positions: [Size]) -> Bool {
+  every i in 0..positions.size {
+    every j in 0..i { positions[j] < positions[i] }
+  }
 }

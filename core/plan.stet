@@ -2,7 +2,7 @@
 
 import ./rule { Amount, Positive, Quantity }
 import ./rulebook { Rulebook }
-import ./supply { Shelf, Supply }
+import ./supply { Shelf, Supply, held }
 
 pub data Need {
   item: Text,
@@ -53,6 +53,9 @@ pub data Plan {
 
 // Writes out the plan in which each need gets the supply at the same position.
 pub fn write_up(book: Rulebook, needs: [Need], supplies: [Supply], take shelf: Shelf) -> Plan {
+  claim every item: Text { used(result.lines, item) == held(supplies, item) }
+  claim identical(result.leftover, old shelf.items)
+
   var lines = List<Line>(), shortages = List<Shortage>(), chain = List<Step>()
   for need, supply in supplies {
     add_lines(edit lines, book, need, supply, edit chain)
@@ -73,6 +76,10 @@ fn add_lines(
   supply: Supply,
   edit chain: List<Step>,
 ) {
+  claim every item: Text {
+    used(lines, item) == used(old lines, item) + supply.holds(item)
+  }
+
   if supply.from_stock > 0 {
     lines.push(Line { need, item: supply.item, quantity: supply.from_stock, chain })
   }
@@ -92,3 +99,9 @@ fn add_lines(
     }
   }
 }
+
+pub spec fn used(lines: [Line], item: Str) -> Int {
+  lines.sum(line => if line.item == item { line.quantity } else { 0 })
+}
+
+internal spec fn Need.asks_for(self, item: Str) -> Bool { @item == item and @quantity > 0 }

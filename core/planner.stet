@@ -1,11 +1,11 @@
 // Decides which need gets stock first, which of its rules is tried first, and when a tie is made.
 
-import ./job { Job }
-import ./plan { Plan, write_up }
+import ./job { Job, Member }
+import ./plan { Plan, used, write_up }
 import ./rule { Quantity }
 import ./rulebook { Tie }
 import ./search { Reach }
-import ./supply { Shelf, Supply }
+import ./supply { Shelf, Supply, held }
 
 type Planner {
   shelf: Shelf,
@@ -18,17 +18,38 @@ type Planner {
 }
 
 pub fn make_plan(job: Job, stock: Map<Text, Quantity>) -> Plan {
+  claim every item: Text {
+    used(result.lines, item) + (result.leftover.get(item) else 0) == (stock.get(item) else 0)
+  }
+
   var shelf = Shelf { items: stock }, supplies = job.needs.map(need => Supply { item: need.item })
 
   // This comes first, so that nothing is used as a stand-in while it's needed as itself.
-  for at, need in job.needs { shelf.draw(edit supplies[at], need.quantity) }
+  for at, need in job.needs {
+    invariant supplies.size == job.needs.size
+      and every i, supply in supplies { job.fits(i, supply) }
+    invariant every item: Text {
+      shelf.left(item) + held(supplies, item) == (stock.get(item) else 0)
+    }
+
+    shelf.draw(edit supplies[at], need.quantity)
+  }
 
   // A tie gives back the items that it replaces, so the needs that are still short get another try.
   var planner = Planner { shelf, supplies }
   loop {
+    invariant planner.is_sound(job)
+      and every item: Text { planner.stock(item) == (stock.get(item) else 0) }
+
     tied_before = planner.tied_items.size
     planner.tried = Set()
-    for need in 0..job.needs.size { planner.substitute(job, need) }
+    for need in 0..job.needs.size {
+      invariant planner.is_sound(job)
+        and every item: Text { planner.stock(item) == (stock.get(item) else 0) }
+
+      planner.substitute(job, need)
+    }
+
     if planner.tied_items.size == tied_before { break }
   }
 
@@ -36,10 +57,21 @@ pub fn make_plan(job: Job, stock: Map<Text, Quantity>) -> Plan {
 }
 
 fn Planner.substitute(edit self, job: Job, need: Size) {
+  proved require @is_sound(job)
+  claim @is_sound(job) and every item: Text { @stock(item) == (old self).stock(item) }
+
   quantity = job.needs[need].quantity
   var search = job.search_for(need)
   for reach in Reach.all {
+    invariant @is_sound(job) and every item: Text { @stock(item) == (old self).stock(item) }
+    invariant identical(search.book, job.book)
+      and search.context == job.context + job.needs[need].context
+
     for id in job.book.links_from(job.needs[need].item) {
+      invariant @is_sound(job) and every item: Text { @stock(item) == (old self).stock(item) }
+      invariant identical(search.book, job.book)
+        and search.context == job.context + job.needs[need].context
+
       if @supplies[need].covered() == quantity { return }
       if job.book.link(id).tie() is some(tie) {
         @try_tie(job, tie, reach)
@@ -52,22 +84,55 @@ fn Planner.substitute(edit self, job: Job, need: Size) {
 
 // Replaces the whole of every need for the tie's items, or else changes nothing.
 fn Planner.try_tie(edit self, job: Job, tie: Tie, reach: Reach) {
+  proved require @is_sound(job)
+  claim @is_sound(job) and every item: Text { @stock(item) == (old self).stock(item) }
+
   if @tried.has((tie, reach)) { return }
   @tried.add((tie, reach))
   members = job.members(tie) else return
   if members.any(member => @tied_items.has(job.needs[member.need].item)) { return }
 
   // What the members hold is released first, since the tie may need it.
-  for member in members { @shelf.release(@supplies[member.need]) }
+  before = members.map(member => @supplies[member.need])
+  @shelf.release(before)
   drawn = job.draw_for(edit @shelf, members, reach)
-  if not job.covers_all(members, drawn) {
-    for supply in drawn { @shelf.release(supply) }
-    for member in members { @shelf.reclaim(@supplies[member.need]) }
-    return
+  if job.covers_all(members, drawn) {
+    @adopt(job, members, drawn)
+  } else {
+    @shelf.release(drawn)
+    @shelf.reclaim(before)
+  }
+}
+
+fn Planner.adopt(edit self, job: Job, members: [Member], drawn: [Supply]) {
+  proved require @is_sound(job) and job.are_members(members)
+  proved require drawn.size == members.size
+    and every at, supply in drawn { job.fits(members[at].need, supply) }
+  spec before = members.map(member => (old @supplies)[member.need])
+  claim @is_sound(job)
+  claim every item: Text {
+    held(@supplies, item) == held(old @supplies, item) + held(drawn, item) - held(before, item)
   }
 
   for at, member in members {
+    invariant @is_sound(job)
+    invariant every later in at..members.size {
+      identical(@supplies[members[later].need], before[later])
+    }
+
+    invariant every item: Text {
+      held(@supplies, item)
+        == held(old @supplies, item) + held(drawn[..at], item) - held(before[..at], item)
+    }
+
     @supplies[member.need] = drawn[at]
     @tied_items.add(job.needs[member.need].item)
   }
 }
+
+spec fn Planner.is_sound(self, job: Job) -> Bool {
+  @supplies.size == job.needs.size and every need, supply in @supplies { job.fits(need, supply) }
+}
+
+// How much of an item there is, whether or not a need holds it.
+spec fn Planner.stock(self, item: Str) -> Int { @shelf.left(item) + held(@supplies, item) }

@@ -37,6 +37,8 @@ pub data Rule {
 }
 
 pub fn Rule.suits(self, context: [Text]) -> Bool {
+  claim result == @is_allowed_in(context)
+
   @only_if.all(tag => context.has(tag)) and not @unless.any(tag => context.has(tag))
 }
 
@@ -45,6 +47,7 @@ internal fn Rule.can_continue_chain(self) -> Bool { @chaining.may_follow and @ti
 
 // Returns how much of `part` it takes to replace this much of the rule's item.
 pub fn Rule.takes(self, part: Amount, replaced: Quantity) -> i128 {
+  claim result == @due(part, replaced)
   claim @is_enough(part, result, replaced) and not @is_enough(part, result - 1, replaced)
 
   per = i128(@from.quantity)
@@ -57,6 +60,7 @@ pub fn Rule.takes(self, part: Amount, replaced: Quantity) -> i128 {
 
 // Returns how much of the rule's item, up to `wanted`, this much of `part` is enough for.
 pub fn Rule.covers(self, part: Amount, available: Quantity, wanted: Quantity) -> Quantity {
+  claim @due(part, result) <= available
   claim result <= wanted and @is_enough(part, available, result)
   claim result == wanted or not @is_enough(part, available, result + 1)
 
@@ -74,4 +78,27 @@ pub fn Rule.covers(self, part: Amount, available: Quantity, wanted: Quantity) ->
 pub spec fn Rule.is_enough(self, part: Amount, available: Int, replaced: Int) -> Bool {
   usable = if @in_batches { available - available % part.quantity } else { available }
   available >= 0 and usable * @from.quantity >= replaced * part.quantity
+}
+
+// The least of a part that is enough, as `takes` claims.
+pub spec fn Rule.due(self, part: Amount, replaced: Int) -> Int {
+  opaque
+
+  claim if replaced == 0 { result == 0 }
+  claim if replaced > 0 { result > 0 }
+
+  if @in_batches {
+    replaced.ceil_div(@from.quantity) * part.quantity
+  } else {
+    (replaced * part.quantity).ceil_div(@from.quantity)
+  }
+}
+
+internal proof fn less_takes_less(rule: Rule, part: Amount, less: Int, more: Int) {
+  require 0 <= less <= more
+  claim rule.due(part, less) <= rule.due(part, more)
+}
+
+pub spec fn Rule.is_allowed_in(self, context: [Text]) -> Bool {
+  (every tag in @only_if { context.has(tag) }) and every tag in @unless { not context.has(tag) }
 }

@@ -30,10 +30,17 @@ BadRule is Shown {
 }
 
 pub type Rulebook {
-  links: List<Link>,
+  internal readonly links: List<Link>,
   by_item: Map<Text, List<LinkId>>,
   by_tie: Map<Tie, List<LinkId>>,
 }
+  claim every item, ids in @by_item {
+    every id in ids { id < @links.size and @links[id].rule.from.item == item }
+  }
+  claim every tie, ids in @by_tie {
+    every id in ids { id < @links.size and @links[id].is_in(tie) }
+  }
+  claim every _, ids in @by_tie { have_different_items(@links, ids) }
 
 // Rules of equal rank are tried in the order that they're given.
 pub fn Rulebook.new(rules: [Rule]) -> Rulebook fails BadRule {
@@ -60,12 +67,15 @@ internal fn Rulebook.link(self, id: LinkId) -> read Link { @links[id] }
 // Returns the links that replace an item, best first.
 internal fn Rulebook.links_from(self, item: Str) -> [LinkId] {
   from self
+  claim every id in result { @replaces(id, item) }
 
   @by_item.get(item) else []
 }
 
 internal fn Rulebook.links_in(self, tie: Tie) -> [LinkId] {
   from self
+  claim every id in result { id < @links.size and @links[id].is_in(tie) }
+  claim have_different_items(@links, result)
 
   @by_tie.get(tie) else []
 }
@@ -92,8 +102,15 @@ fn ranked_links(rules: [Rule]) -> List<Link> {
 }
 
 fn check_tie(links: [Link], members: [LinkId]) {
+  claim if succeeds { have_different_items(links, members) }
+
   var items = Set<Text>()
-  for id in members {
+  for at, id in members {
+    invariant have_different_items(links, members[..at])
+    invariant every done in members[..at] {
+      done < links.size and items.has(links[done].rule.from.item)
+    }
+
     rule = links[id].rule
 
     // A misspelled tie would otherwise let this rule be applied without its partners.
@@ -104,5 +121,23 @@ fn check_tie(links: [Link], members: [LinkId]) {
 
     if items.has(rule.from.item) { fail BadRule { rule: rule.name, fault: :same_item_in_tie } }
     items.add(rule.from.item)
+  }
+}
+
+internal spec fn Rulebook.may_continue(self, id: LinkId) -> Bool {
+  id < @links.size and @links[id].rule.chaining is not :final and @links[id].rule.tie is none
+}
+
+internal spec fn Rulebook.replaces(self, id: LinkId, item: Str) -> Bool {
+  id < @links.size and @links[id].rule.from.item == item
+}
+
+pub spec fn Link.is_in(self, tie: Tie) -> Bool {
+  @rule.tie == tie.name and @is_backward == tie.is_backward
+}
+
+pub spec fn have_different_items(links: [Link], ids: [LinkId]) -> Bool {
+  (every id in ids { id < links.size }) and every i in 0..ids.size {
+    every j in 0..i { links[ids[i]].rule.from.item != links[ids[j]].rule.from.item }
   }
 }

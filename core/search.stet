@@ -1,16 +1,16 @@
 // Finds stand-ins for one need, by a depth-first search of the rules.
 
-import ./rule { Quantity }
+import ./rule { Quantity, less_takes_less }
 import ./rulebook { LinkId, Rulebook }
-import ./supply { Shelf, Supply, Swap }
+import ./supply { Shelf, Supply, Swap, empty_swap_holds_nothing, only_moved }
 
 // Whether a rule's parts have to be in stock, or may be replaced in turn. An item's rules are all
 // tried the first way before any is tried the second.
 pub type Reach = direct | chained
 
 pub type Search {
-  book: read Rulebook,
-  context: List<Text>,
+  pub readonly book: read Rulebook,
+  pub readonly context: List<Text>,
   // The items that the current chain is replacing, which it may not come back to.
   path: Set<Text> = Set(),
   // The links whose chains have run out. Skipping them keeps the search from walking every path
@@ -31,6 +31,12 @@ pub fn Search.apply(
   target: Quantity,
   reach: Reach,
 ) {
+  proved require supply.is_sound(@book, @context) and @book.replaces(id, supply.item)
+  claim @has_same_rules(old self)
+  claim supply.is_sound(@book, @context) and only_moved(old shelf, old supply, shelf, supply)
+  claim every swap in supply.swaps { swap.link == id or (old supply).swaps.has(swap) }
+  claim supply.total() <= max(target, (old supply).total())
+
   @attempt(edit shelf, edit supply, id, target, reach)
   if not @has_restocked { return }
 
@@ -56,6 +62,12 @@ fn Search.retry(
   more: Quantity,
   reach: Reach,
 ) -> Bool {
+  proved require supply.is_sound(@book, @context) and @book.replaces(id, supply.item)
+  claim @has_same_rules(old self)
+  claim supply.is_sound(@book, @context) and only_moved(old shelf, old supply, shelf, supply)
+  claim every swap in supply.swaps { swap.link == id or (old supply).swaps.has(swap) }
+  claim supply.total() <= (old supply).total() + more
+
   before = supply.covered()
   @forget_spent()
   @attempt(edit shelf, edit supply, id, before + more, reach)
@@ -76,6 +88,12 @@ fn Search.attempt(
   target: Quantity,
   reach: Reach,
 ) {
+  proved require supply.is_sound(@book, @context) and @book.replaces(id, supply.item)
+  claim @has_same_rules(old self)
+  claim supply.is_sound(@book, @context) and only_moved(old shelf, old supply, shelf, supply)
+  claim every swap in supply.swaps { swap.link == id or (old supply).swaps.has(swap) }
+  claim supply.total() <= max(target, (old supply).total())
+
   rule = @book.link(id).rule
   if reach is :chained and (@spent.has(id) or not rule.chaining.may_be_followed) { return }
   if not rule.suits(@context) or rule.to.any(part => @path.has(part.item)) { return }
@@ -86,25 +104,62 @@ fn Search.attempt(
   var swap = supply.remove_swap(id) else Swap(id, rule)
   wanted = swap.replaced + missing
   @path.add(supply.item)
+
+  // allow(may-not-terminate): each level adds an item to the path, which never has one twice.
   @grow(edit shelf, edit swap, wanted, reach)
   _ = @path.swap_remove(supply.item)
   if reach is :chained and swap.replaced < wanted { @spent.add(id) }
+  proof empty_swap_holds_nothing(swap, @book, @context)
   supply.add_swap(swap)
 }
 
 fn Search.grow(edit self, edit shelf: Shelf, edit swap: Swap, wanted: Quantity, reach: Reach) {
+  proved require swap.link < @book.links.size
+    and (reach is :direct or @book.links[swap.link].rule.chaining is :allowed)
+  proved require swap.is_sound(@book, @context)
+  claim @has_same_rules(old self)
+  claim swap.is_sound(@book, @context) and swap.is_exact(@book) and swap.link == old swap.link
+  claim every item: Text {
+    shelf.left(item) + swap.holds(item) == (old shelf).left(item) + (old swap).holds(item)
+  }
+
+  claim swap.replaced <= wanted
+
   rule = @book.link(swap.link).rule
   var goal = wanted
   for part in rule.to { goal = rule.covers(part, Int.max_value(), goal) }
 
   // Every part is drawn first, so that one part's stand-in can't take another part's stock.
-  for at, part in rule.to { shelf.draw(edit swap.parts[at], Int(rule.takes(part, goal))) }
   for at, part in rule.to {
+    invariant @has_same_rules(old self)
+      and swap.is_sound(@book, @context)
+      and swap.link == old swap.link
+    invariant every item: Text {
+      shelf.left(item) + swap.holds(item) == (old shelf).left(item) + (old swap).holds(item)
+    }
+
+    shelf.draw(edit swap.parts[at], Int(rule.takes(part, goal)))
+  }
+
+  for at, part in rule.to {
+    invariant @has_same_rules(old self)
+      and swap.is_sound(@book, @context)
+      and swap.link == old swap.link
+    invariant every item: Text {
+      shelf.left(item) + swap.holds(item) == (old shelf).left(item) + (old swap).holds(item)
+    }
+
+    invariant every done in 0..at { rule.due(rule.to[done], goal) <= swap.parts[done].total() }
+
+    spec asked = goal
     if reach is :chained {
       @follow(edit shelf, edit swap.parts[at], Int(rule.takes(part, goal)))
     }
 
     goal = rule.covers(part, swap.parts[at].covered(), goal)
+    prove every other in rule.to { rule.due(other, goal) <= rule.due(other, asked) } by {
+      less_takes_less(rule, other, goal, asked)
+    }
   }
 
   // The scarcest part decides how much is replaced.
@@ -113,6 +168,12 @@ fn Search.grow(edit self, edit shelf: Shelf, edit swap: Swap, wanted: Quantity, 
 
 // Continues a chain, by replacing what is missing of a stand-in.
 fn Search.follow(edit self, edit shelf: Shelf, edit supply: Supply, target: Quantity) {
+  proved require supply.continues_chain(@book)
+  proved require supply.is_sound(@book, @context)
+  claim @has_same_rules(old self)
+  claim supply.is_sound(@book, @context) and only_moved(old shelf, old supply, shelf, supply)
+  claim supply.continues_chain(@book)
+
   for reach in Reach.all {
     for id in @book.links_from(supply.item) {
       if supply.covered() >= target { return }
@@ -125,36 +186,89 @@ fn Search.follow(edit self, edit shelf: Shelf, edit supply: Supply, target: Quan
 
 // Makes a swap replace just this much, and gives back whatever its parts hold beyond that.
 fn Search.trim_swap(edit self, edit shelf: Shelf, edit swap: Swap, replaced: Quantity) {
+  proved require swap.is_sound(@book, @context)
+  proved require every at, part in @book.links[swap.link].rule.to {
+    @book.links[swap.link].rule.due(part, replaced) <= swap.parts[at].total()
+  }
+
+  claim @has_same_rules(old self)
+  claim swap.is_sound(@book, @context) and swap.is_exact(@book) and swap.link == old swap.link
+  claim every item: Text {
+    shelf.left(item) + swap.holds(item) == (old shelf).left(item) + (old swap).holds(item)
+  }
+
+  claim swap.replaced == replaced
+
   rule = @book.link(swap.link).rule
   swap.replaced = replaced
   for at, part in rule.to {
+    // allow(may-not-terminate): each level is one step further down a finite tree of supplies.
     @trim(edit shelf, edit swap.parts[at], Int(rule.takes(part, replaced)))
   }
 }
 
 // Gives back what a supply covers beyond `target`, starting with what's least preferred.
 fn Search.trim(edit self, edit shelf: Shelf, edit supply: Supply, target: Quantity) {
-  var excess = supply.covered() - target
-  if excess <= 0 { return }
-  for reach in reverse Reach.all {
-    for at in reverse 0..supply.swaps.size {
-      edit swap = supply.swaps[at]
-      kept = if reach is :chained { @replaced_directly(swap) } else { 0 }
-      cut = min(excess, swap.replaced - kept)
-      if cut == 0 { continue }
-      @trim_swap(edit shelf, edit swap, swap.replaced - cut)
-      _ = @spent.swap_remove(swap.link)
-      excess -= cut
-    }
-  }
+  proved require supply.continues_chain(@book) and supply.total() >= target
+  proved require supply.is_sound(@book, @context)
+  claim @has_same_rules(old self)
+  claim supply.is_sound(@book, @context) and only_moved(old shelf, old supply, shelf, supply)
+  claim supply.continues_chain(@book) and supply.swaps.size <= (old supply).swaps.size
+  claim supply.total() == target
 
-  supply.swaps.retain(swap => swap.replaced > 0)
-  if excess > 0 and shelf.left(supply.item) == 0 { @has_restocked = true }
+  if supply.covered() <= target { return }
+  @trim_stand_ins(edit shelf, edit supply, target, :chained)
+  @trim_stand_ins(edit shelf, edit supply, target, :direct)
+  if supply.covered() > target and shelf.left(supply.item) == 0 { @has_restocked = true }
   shelf.put_back(edit supply, target)
+}
+
+// Gives back the excess of the stand-ins that take at least this reach, worst rank first.
+fn Search.trim_stand_ins(
+  edit self,
+  edit shelf: Shelf,
+  edit supply: Supply,
+  target: Quantity,
+  reach: Reach,
+) {
+  proved require supply.continues_chain(@book) and supply.total() >= target
+  proved require supply.is_sound(@book, @context)
+  claim @has_same_rules(old self)
+  claim supply.is_sound(@book, @context) and only_moved(old shelf, old supply, shelf, supply)
+  claim supply.continues_chain(@book) and supply.swaps.size <= (old supply).swaps.size
+  claim supply.total() >= target
+  claim reach is :chained or supply.total() == target or supply.swaps.size == 0
+
+  var excess = supply.covered() - target
+  for at in reverse 0..supply.swaps.size {
+    invariant at <= supply.swaps.size <= (old supply).swaps.size
+      and excess == supply.total() - target
+      and excess >= 0
+    invariant reach is :chained or excess == 0 or supply.swaps.size == at
+
+    edit swap = supply.swaps[at]
+    kept = if reach is :chained { @replaced_directly(swap) } else { 0 }
+    cut = min(excess, swap.replaced - kept)
+    if cut == 0 { continue }
+    spec rule = @book.links[swap.link].rule
+    prove every part in rule.to {
+      rule.due(part, swap.replaced - cut) <= rule.due(part, swap.replaced)
+    } by {
+      less_takes_less(rule, part, swap.replaced - cut, swap.replaced)
+    }
+
+    @trim_swap(edit shelf, edit swap, swap.replaced - cut)
+    _ = @spent.swap_remove(swap.link)
+    excess -= cut
+    proof empty_swap_holds_nothing(swap, @book, @context)
+    if swap.replaced == 0 { _ = supply.swaps.remove(at) }
+  }
 }
 
 // Returns how much a swap would replace if none of its parts had stand-ins.
 fn Search.replaced_directly(self, swap: Swap) -> Quantity {
+  claim result <= swap.replaced
+
   rule = @book.link(swap.link).rule
   var replaced = swap.replaced
   for at, part in rule.to {
@@ -162,4 +276,8 @@ fn Search.replaced_directly(self, swap: Swap) -> Quantity {
   }
 
   replaced
+}
+
+pub spec fn Search.has_same_rules(self, other: Search) -> Bool {
+  identical(@book, other.book) and @context == other.context
 }

@@ -1,7 +1,7 @@
 // What has been set aside for an item, and the stock that it was drawn from.
 
 import ./rule { Quantity, Rule }
-import ./rulebook { LinkId }
+import ./rulebook { LinkId, Rulebook }
 
 // Some of an item itself, and the swaps that stand in for more of it, best rule first.
 pub data Supply { item: Text, from_stock: Quantity = 0, swaps: List<Swap> = [] }
@@ -10,10 +10,16 @@ pub data Supply { item: Text, from_stock: Quantity = 0, swaps: List<Swap> = [] }
 pub data Swap { link: LinkId, replaced: Quantity, parts: List<Supply> }
 
 pub fn Swap.new(link: LinkId, rule: Rule) -> Swap {
+  claim every item: Text { result.holds(item) == 0 }
+
   Swap { link, replaced: 0, parts: rule.to.map(part => Supply { item: part.item }) }
 }
 
-pub fn Supply.covered(self) -> Quantity { @from_stock + @swaps.sum(swap => swap.replaced) }
+pub fn Supply.covered(self) -> Quantity {
+  claim result == @total()
+
+  @from_stock + @swaps.sum(swap => swap.replaced)
+}
 
 pub fn Supply.remove_swap(edit self, link: LinkId) -> Swap? {
   at = try @swaps.find_where(swap => swap.link == link)
@@ -48,18 +54,91 @@ pub fn Shelf.put_back(edit self, edit supply: Supply, target: Quantity) {
   supply.from_stock -= quantity
 }
 
-// Puts back all that a supply and its stand-ins hold. The supply then no longer counts.
-pub fn Shelf.release(edit self, supply: Supply) {
-  if supply.from_stock > 0 { @items[supply.item] = @left(supply.item) + supply.from_stock }
-  for swap in supply.swaps {
-    for part in swap.parts { @release(part) }
+// Puts back all that the supplies and their stand-ins hold. The supplies then no longer count.
+pub fn Shelf.release(edit self, supplies: [Supply]) {
+  claim every item: Text { @left(item) == (old self).left(item) + held(supplies, item) }
+
+  for supply in supplies {
+    if supply.from_stock > 0 { @items[supply.item] = @left(supply.item) + supply.from_stock }
+    for swap in supply.swaps { @release(swap.parts) }
   }
 }
 
 // Undoes `release`.
-pub fn Shelf.reclaim(edit self, supply: Supply) {
-  if supply.from_stock > 0 { @items[supply.item] = @left(supply.item) - supply.from_stock }
-  for swap in supply.swaps {
-    for part in swap.parts { @reclaim(part) }
+pub fn Shelf.reclaim(edit self, supplies: [Supply]) {
+  claim every item: Text { @left(item) == (old self).left(item) - held(supplies, item) }
+
+  for supply in supplies {
+    if supply.from_stock > 0 { @items[supply.item] = @left(supply.item) - supply.from_stock }
+    for swap in supply.swaps { @reclaim(swap.parts) }
   }
+}
+
+// How much of an item has been drawn for a supply and all of its stand-ins.
+pub spec fn Supply.holds(self, item: Str) -> Int {
+  (if @item == item { @from_stock } else { 0 }) + @swaps.sum(swap => swap.holds(item))
+}
+
+pub spec fn Swap.holds(self, item: Str) -> Int { @parts.sum(part => part.holds(item)) }
+
+pub spec fn Supply.total(self) -> Int { @from_stock + @swaps.sum(swap => swap.replaced) }
+
+// Every swap in the supply, at any depth, keeps to its rule and has just what the rule calls for.
+pub spec fn Supply.is_sound(self, book: Rulebook, context: [Text]) -> Bool {
+  every swap in @swaps {
+    swap.is_sound(book, context)
+      and swap.is_exact(book)
+      and swap.replaced > 0
+      and swap.link < book.links.size
+      and book.links[swap.link].rule.from.item == @item
+  }
+}
+
+// This leaves out the swap's own quantities, which are uneven while it's being resized.
+pub spec fn Swap.is_sound(self, book: Rulebook, context: [Text]) -> Bool {
+  if @link >= book.links.size { return false }
+  rule = book.links[@link].rule
+  rule.is_allowed_in(context) and @parts.size == rule.to.size and every at, part in @parts {
+    part.item == rule.to[at].item
+      and part.is_sound(book, context)
+      and part.continues_chain(book)
+      and (part.swaps.size == 0 or rule.chaining is :allowed)
+  }
+}
+
+pub spec fn Swap.is_exact(self, book: Rulebook) -> Bool {
+  if @link >= book.links.size { return false }
+  rule = book.links[@link].rule
+  @parts.size == rule.to.size
+    and every at, part in @parts { part.total() == rule.due(rule.to[at], @replaced) }
+}
+
+pub spec fn Supply.continues_chain(self, book: Rulebook) -> Bool {
+  every swap in @swaps { book.may_continue(swap.link) }
+}
+
+pub proof fn empty_swap_holds_nothing(swap: Swap, book: Rulebook, context: [Text]) {
+  require swap.is_sound(book, context), swap.is_exact(book)
+  claim if swap.replaced == 0 {
+    every item: Text { swap.holds(item) == 0 }
+  }
+
+  prove if swap.replaced == 0 {
+    every part in swap.parts { part.total() == 0 }
+  }
+
+  prove if swap.replaced == 0 {
+    every part in swap.parts { part.from_stock == 0 and part.swaps.size == 0 }
+  }
+}
+
+// Stock has only moved between the shelf and the supply, so that none was made or lost.
+pub spec fn only_moved(old_shelf: Shelf, old_supply: Supply, shelf: Shelf, supply: Supply) -> Bool {
+  supply.item == old_supply.item and every item: Text {
+    shelf.left(item) + supply.holds(item) == old_shelf.left(item) + old_supply.holds(item)
+  }
+}
+
+pub spec fn held(supplies: [Supply], item: Str) -> Int {
+  supplies.sum(supply => supply.holds(item))
 }
