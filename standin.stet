@@ -8,6 +8,10 @@ import ./core/planner
 import ./core/rule
 import ./core/rulebook
 
+pub type Tie = rulebook.Tie
+
+pub type Link = rulebook.Link
+
 pub type Quantity = rule.Quantity
 pub type Positive = rule.Positive
 pub type Amount = rule.Amount
@@ -25,6 +29,10 @@ pub type Shortage = plans.Shortage
 // Revises a list of needs to fit the stock. Earlier needs are served first. The context is a list
 // of tags, which rules test by `only_if` and `unless`.
 pub fn plan(book: Rulebook, needs: [Need], context: [Text], stock: Map<Text, Quantity>) -> Plan {
+  // No chain goes backward through a one-way rule, chains a final one, or ignores a context or a
+  // ratio.
+  claim every line in result.lines { line.obeys(book, needs, context) }
+
   // The lines never use more than is in stock, and the leftover is exactly the rest.
   claim every item: Text { used(result.lines, item) <= (stock.get(item) else 0) }
   claim every item: Text {

@@ -1,7 +1,7 @@
 // What the caller asks for, and the revised list that answers it.
 
 import ./rule { Amount, Positive, Quantity }
-import ./rulebook { Rulebook }
+import ./rulebook { Link, Rulebook }
 import ./supply { Shelf, Supply, held }
 
 pub data Need {
@@ -52,13 +52,28 @@ pub data Plan {
 }
 
 // Writes out the plan in which each need gets the supply at the same position.
-pub fn write_up(book: Rulebook, needs: [Need], supplies: [Supply], take shelf: Shelf) -> Plan {
+pub fn write_up(
+  book: Rulebook,
+  needs: [Need],
+  context: [Text],
+  supplies: [Supply],
+  take shelf: Shelf,
+) -> Plan {
+  proved require supplies.size == needs.size and every at, supply in supplies {
+    supply.item == needs[at].item and supply.is_sound(book, context + needs[at].context)
+  }
+
   claim every item: Text { used(result.lines, item) == held(supplies, item) }
   claim identical(result.leftover, old shelf.items)
+  claim every line in result.lines { line.obeys(book, needs, context) }
 
   var lines = List<Line>(), shortages = List<Shortage>(), chain = List<Step>()
   for need, supply in supplies {
-    add_lines(edit lines, book, need, supply, edit chain)
+    invariant chain.size == 0 and every line in lines { line.obeys(book, needs, context) }
+
+    lines.append(
+      lines_for(book, proof_only(context + needs[need].context), need, supply, edit chain)
+    )
     missing = needs[need].quantity - supply.covered()
     if missing > 0 {
       shortages.push(Shortage { need, item: supply.item, quantity: missing })
@@ -68,25 +83,52 @@ pub fn write_up(book: Rulebook, needs: [Need], supplies: [Supply], take shelf: S
   Plan { lines, shortages, leftover: take shelf.items }
 }
 
-// `chain` is the steps that lead to this supply, and is left as it was found.
-fn add_lines(
-  edit lines: List<Line>,
+// `chain` is the steps that lead to this supply.
+fn lines_for(
   book: Rulebook,
+  context: ProofOnly<[Text]>,
   need: Size,
   supply: Supply,
   edit chain: List<Step>,
-) {
-  claim every item: Text {
-    used(lines, item) == used(old lines, item) + supply.holds(item)
+) -> List<Line> {
+  spec start = if (old chain).size == 0 { supply.item } else { (old chain)[0].from.item }
+  proved require supply.is_sound(book, context)
+    and (chain.size == 0 or supply.continues_chain(book))
+  proved require leads(chain, start, supply.item)
+    and is_lawful(chain, book, context, supply.swaps.size > 0)
+  claim chain == old chain
+  claim every item: Text { used(result, item) == supply.holds(item) }
+  claim every line in result {
+    line.need == need and line.is_reached_from(start, book, context)
   }
 
+  var lines = List<Line>()
   if supply.from_stock > 0 {
     lines.push(Line { need, item: supply.item, quantity: supply.from_stock, chain })
   }
 
-  for swap in supply.swaps {
+  for at, swap in supply.swaps {
+    invariant chain == old chain
+    invariant every line in lines {
+      line.need == need and line.is_reached_from(start, book, context)
+    }
+
+    invariant every item: Text {
+      used(lines, item) + supply.swaps[at..].sum(rest => rest.holds(item)) == supply.holds(item)
+    }
+
     link = book.link(swap.link)
-    for part in swap.parts {
+    spec before = lines
+    for next, part in swap.parts {
+      invariant chain == old chain
+      invariant every line in lines {
+        line.need == need and line.is_reached_from(start, book, context)
+      }
+
+      invariant every item: Text {
+        used(lines, item) == used(before, item) + held(swap.parts[..next], item)
+      }
+
       chain.push(Step {
         rule: link.rule.name,
         from: Amount(supply.item, swap.replaced),
@@ -94,14 +136,59 @@ fn add_lines(
         is_backward: link.is_backward,
       })
 
-      add_lines(edit lines, book, need, part, edit chain)
+      prove chain[chain.size - 1].applies(link)
+      lines.append(lines_for(book, context, need, part, edit chain))
       _ = chain.pop()
+    }
+  }
+
+  lines
+}
+
+// The package's claims are written in terms of these definitions.
+
+pub spec fn used(lines: [Line], item: Str) -> Int {
+  lines.sum(line => if line.item == item { line.quantity } else { 0 })
+}
+
+// The line's chain goes from its need's item to its own, by rules that apply to that need.
+pub spec fn Line.obeys(self, book: Rulebook, needs: [Need], context: [Text]) -> Bool {
+  @need < needs.size and @is_reached_from(needs[@need].item, book, context + needs[@need].context)
+}
+
+pub spec fn Line.is_reached_from(self, start: Str, book: Rulebook, context: [Text]) -> Bool {
+  leads(@chain, start, @item) and is_lawful(@chain, book, context, goes_on: false)
+}
+
+// Each step replaces the item that the one before it gave.
+pub spec fn leads(chain: [Step], start: Str, end: Str) -> Bool {
+  if chain.size == 0 { return start == end }
+  chain[0].from.item == start
+    and chain[chain.size - 1].to.item == end
+    and every at in 1..chain.size { chain[at].from.item == chain[at - 1].to.item }
+}
+
+// Each step applies one of the book's links, in a context and at a place in the chain that the link
+// allows. `goes_on` says whether another step is to follow these.
+pub spec fn is_lawful(chain: [Step], book: Rulebook, context: [Text], goes_on: Bool) -> Bool {
+  every at, step in chain {
+    any link in book.links {
+      step.applies(link)
+        and link.rule.is_allowed_in(context)
+        and (at == 0 or (link.rule.chaining is not :final and link.rule.tie is none))
+        and ((at == chain.size - 1 and not goes_on) or link.rule.chaining is :allowed)
     }
   }
 }
 
-pub spec fn used(lines: [Line], item: Str) -> Int {
-  lines.sum(line => if line.item == item { line.quantity } else { 0 })
+// The step goes the link's way, and gives just as much of a part as the link's ratio calls for.
+pub spec fn Step.applies(self, link: Link) -> Bool {
+  @rule == link.rule.name
+    and @is_backward == link.is_backward
+    and @from.item == link.rule.from.item
+    and any part in link.rule.to {
+      @to.item == part.item and @to.quantity == link.rule.due(part, @from.quantity)
+    }
 }
 
 internal spec fn Need.asks_for(self, item: Str) -> Bool { @item == item and @quantity > 0 }

@@ -18,6 +18,7 @@ type Planner {
 }
 
 pub fn make_plan(job: Job, stock: Map<Text, Quantity>) -> Plan {
+  claim every line in result.lines { line.obeys(job.book, job.needs, job.context) }
   claim every item: Text {
     used(result.lines, item) + (result.leftover.get(item) else 0) == (stock.get(item) else 0)
   }
@@ -53,7 +54,7 @@ pub fn make_plan(job: Job, stock: Map<Text, Quantity>) -> Plan {
     if planner.tied_items.size == tied_before { break }
   }
 
-  write_up(job.book, job.needs, planner.supplies, take planner.shelf)
+  write_up(job.book, job.needs, job.context, planner.supplies, take planner.shelf)
 }
 
 fn Planner.substitute(edit self, job: Job, need: Size) {

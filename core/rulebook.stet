@@ -44,6 +44,13 @@ pub type Rulebook {
 
 // Rules of equal rank are tried in the order that they're given.
 pub fn Rulebook.new(rules: [Rule]) -> Rulebook fails BadRule {
+  claim if succeeds { are_links_of(result.links, rules) }
+  claim if succeeds {
+    every i in 0..rules.size {
+      every j in 0..i { rules[i].name != rules[j].name }
+    }
+  }
+
   var names = Set<Text>()
   for rule in rules {
     if names.has(rule.name) { fail BadRule { rule: rule.name, fault: :repeated_name } }
@@ -90,8 +97,13 @@ fn fault_in(rule: Rule) -> Fault? {
 }
 
 fn ranked_links(rules: [Rule]) -> List<Link> {
+  claim are_links_of(result, rules)
+
   var links = List<Link>()
-  for rule in rules.sorted_by(rule => rule.rank) {
+  ranked = rules.sorted_by(rule => rule.rank)
+  for at, rule in ranked {
+    invariant are_links_of(links, ranked[..at])
+
     links.push(Link { rule, is_backward: false })
     if rule.two_way and rule.to is [other] {
       links.push(Link { rule: Rule { ..rule, from: other, to: [rule.from] }, is_backward: true })
@@ -140,4 +152,22 @@ pub spec fn have_different_items(links: [Link], ids: [LinkId]) -> Bool {
   (every id in ids { id < links.size }) and every i in 0..ids.size {
     every j in 0..i { links[ids[i]].rule.from.item != links[ids[j]].rule.from.item }
   }
+}
+
+// There's a link for each direction that a rule allows, and for nothing else.
+pub spec fn are_links_of(links: [Link], rules: [Rule]) -> Bool {
+  (every link in links {
+    any rule in rules { link.comes_from(rule) }
+  })
+    and every rule in rules {
+      (any link in links { link.comes_from(rule) and not link.is_backward })
+        and if rule.two_way and rule.to.size == 1 {
+          any link in links { link.comes_from(rule) and link.is_backward }
+        }
+    }
+}
+
+pub spec fn Link.comes_from(self, rule: Rule) -> Bool {
+  if not @is_backward { return @rule == rule }
+  rule.two_way and rule.to is [other] and @rule == Rule { ..rule, from: other, to: [rule.from] }
 }
