@@ -7,6 +7,7 @@ import ./core/plan as plans { used }
 import ./core/planner
 import ./core/rule
 import ./core/rulebook
+import ./core/ties { keeps_ties }
 
 pub type Tie = rulebook.Tie
 
@@ -32,6 +33,9 @@ pub fn plan(book: Rulebook, needs: [Need], context: [Text], stock: Map<Text, Qua
   // No chain goes backward through a one-way rule, chains a final one, or ignores a context or a
   // ratio.
   claim every line in result.lines { line.obeys(book, needs, context) }
+
+  // Replacements tied together are made completely or left alone.
+  claim keeps_ties(result, book, needs)
 
   // The lines never use more than is in stock, and the leftover is exactly the rest.
   claim every item: Text { used(result.lines, item) <= (stock.get(item) else 0) }

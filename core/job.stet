@@ -12,6 +12,10 @@ pub type Job {
   // Where each item is in the list. A need for none of an item is left out.
   positions: Map<Text, List<Size>>,
 }
+  claim every at, need in @needs {
+    if need.quantity > 0 { @positions.get(need.item) is some(ats) and ats.has(at) }
+  }
+  claim every _, ats in @positions { ats.size > 0 }
   claim every item, ats in @positions {
     is_rising(ats) and every at in ats { at < @needs.size and @needs[at].asks_for(item) }
   }
@@ -36,15 +40,19 @@ pub fn Job.search_for(self, need: Size) -> Search { Search(@book, @context + @ne
 
 // Returns none if one of the tie's rules has nothing to replace.
 pub fn Job.members(self, tie: Tie) -> List<Member>? {
-  claim if result is some(found) { @are_members(found) }
+  claim if result is some(found) { @are_members(found) and @are_all_of(found, tie) }
 
   var members = List<Member>()
   links = @book.links_in(tie)
   for at, link in links {
+    invariant every done in links[..at] { @includes_link(members, done) }
     invariant @are_members(members) and every member in members { links[..at].has(member.link) }
 
     needs = try @positions.get(@book.link(link).rule.from.item)
+    prove @needs[needs[0]].asks_for(@book.links[link].rule.from.item)
     for next, need in needs {
+      invariant every done in links[..at] { @includes_link(members, done) }
+      invariant every done in needs[..next] { members.has(Member { need: done, link }) }
       invariant @are_members(members)
       invariant every member in members {
         links[..at].has(member.link) or (member.link == link and needs[..next].has(member.need))
@@ -60,6 +68,7 @@ pub fn Job.members(self, tie: Tie) -> List<Member>? {
 // Draws a new supply for each member, by its link alone. Some may fall short.
 pub fn Job.draw_for(self, edit shelf: Shelf, members: [Member], farthest: Reach) -> List<Supply> {
   proved require @are_members(members)
+  claim every i, supply in result { i < members.size and supply.is_only_by(members[i].link) }
   claim result.size == members.size
     and every at, supply in result { @fits(members[at].need, supply) }
   claim every item: Text {
@@ -68,6 +77,10 @@ pub fn Job.draw_for(self, edit shelf: Shelf, members: [Member], farthest: Reach)
 
   var supplies = members.map(member => Supply { item: @needs[member.need].item })
   for reach in Reach.all {
+    invariant every i, supply in supplies {
+      i < members.size and supply.is_only_by(members[i].link)
+    }
+
     invariant supplies.size == members.size
       and every i, supply in supplies { @fits(members[i].need, supply) }
     invariant every item: Text {
@@ -75,6 +88,10 @@ pub fn Job.draw_for(self, edit shelf: Shelf, members: [Member], farthest: Reach)
     }
 
     for at, member in members {
+      invariant every i, supply in supplies {
+        i < members.size and supply.is_only_by(members[i].link)
+      }
+
       invariant supplies.size == members.size
         and every i, supply in supplies { @fits(members[i].need, supply) }
       invariant every item: Text {
@@ -115,6 +132,27 @@ pub spec fn Job.are_members(self, members: [Member]) -> Bool {
     and every i in 0..members.size {
       every j in 0..i { members[i].need != members[j].need }
     }
+}
+
+// The members are just those that the tie applies to.
+pub spec fn Job.are_all_of(self, members: [Member], tie: Tie) -> Bool {
+  (every member in members {
+    member.link < @book.links.size and @book.links[member.link].is_in(tie)
+  })
+    and every id, link in @book.links {
+      if link.is_in(tie) { @includes_link(members, id) }
+    }
+}
+
+// The link's item is needed, and every need for it is a member.
+pub spec fn Job.includes_link(self, members: [Member], id: Int) -> Bool {
+  if not 0 <= id < @book.links.size { return false }
+  item = @book.links[id].rule.from.item
+  (any need in @needs { need.asks_for(item) }) and every at, need in @needs {
+    if need.asks_for(item) {
+      any member in members { member.need == at and member.link == id }
+    }
+  }
 }
 
 spec fn is_rising(positions: [Size]) -> Bool {

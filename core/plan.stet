@@ -3,6 +3,7 @@
 import ./rule { Amount, Positive, Quantity }
 import ./rulebook { Link, Rulebook }
 import ./supply { Shelf, Supply, held }
+import ./ties { is_from, is_written_from }
 
 pub data Need {
   item: Text,
@@ -64,11 +65,16 @@ pub fn write_up(
   }
 
   claim every item: Text { used(result.lines, item) == held(supplies, item) }
+  claim is_written_from(result, book, needs, supplies)
   claim identical(result.leftover, old shelf.items)
   claim every line in result.lines { line.obeys(book, needs, context) }
 
   var lines = List<Line>(), shortages = List<Shortage>(), chain = List<Step>()
   for need, supply in supplies {
+    invariant every line in lines {
+      line.need < need and is_from(line, supplies[line.need], book)
+    }
+
     invariant chain.size == 0 and every line in lines { line.obeys(book, needs, context) }
 
     lines.append(
@@ -97,6 +103,10 @@ fn lines_for(
   proved require leads(chain, start, supply.item)
     and is_lawful(chain, book, context, supply.swaps.size > 0)
   claim chain == old chain
+  claim every line in result {
+    if chain.size == 0 { is_from(line, supply, book) } else { line.chain.first() == chain[0] }
+  }
+
   claim every item: Text { used(result, item) == supply.holds(item) }
   claim every line in result {
     line.need == need and line.is_reached_from(start, book, context)
@@ -108,6 +118,10 @@ fn lines_for(
   }
 
   for at, swap in supply.swaps {
+    invariant every line in lines {
+      if chain.size == 0 { is_from(line, supply, book) } else { line.chain.first() == chain[0] }
+    }
+
     invariant chain == old chain
     invariant every line in lines {
       line.need == need and line.is_reached_from(start, book, context)
@@ -120,6 +134,10 @@ fn lines_for(
     link = book.link(swap.link)
     spec before = lines
     for next, part in swap.parts {
+      invariant every line in lines {
+        if chain.size == 0 { is_from(line, supply, book) } else { line.chain.first() == chain[0] }
+      }
+
       invariant chain == old chain
       invariant every line in lines {
         line.need == need and line.is_reached_from(start, book, context)

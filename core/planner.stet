@@ -6,6 +6,7 @@ import ./rule { Quantity }
 import ./rulebook { Tie }
 import ./search { Reach }
 import ./supply { Shelf, Supply, held }
+import ./ties { is_begun, is_made, keeps_ties, writing_keeps_ties }
 
 type Planner {
   shelf: Shelf,
@@ -18,6 +19,7 @@ type Planner {
 }
 
 pub fn make_plan(job: Job, stock: Map<Text, Quantity>) -> Plan {
+  claim keeps_ties(result, job.book, job.needs)
   claim every line in result.lines { line.obeys(job.book, job.needs, job.context) }
   claim every item: Text {
     used(result.lines, item) + (result.leftover.get(item) else 0) == (stock.get(item) else 0)
@@ -54,7 +56,10 @@ pub fn make_plan(job: Job, stock: Map<Text, Quantity>) -> Plan {
     if planner.tied_items.size == tied_before { break }
   }
 
-  write_up(job.book, job.needs, job.context, planner.supplies, take planner.shelf)
+  spec chosen = planner.supplies
+  plan = write_up(job.book, job.needs, job.context, planner.supplies, take planner.shelf)
+  proof writing_keeps_ties(plan, job.book, job.needs, chosen)
+  plan
 }
 
 fn Planner.substitute(edit self, job: Job, need: Size) {
@@ -77,7 +82,15 @@ fn Planner.substitute(edit self, job: Job, need: Size) {
       if job.book.link(id).tie() is some(tie) {
         @try_tie(job, tie, reach)
       } else {
+        spec earlier = self
         search.apply(edit @shelf, edit @supplies[need], id, quantity, reach)
+        prove every other: Tie {
+          if is_begun(other, job.book, @supplies) { is_begun(other, job.book, earlier.supplies) }
+        }
+
+        prove every other: Tie {
+          if earlier.protects(job, other) { @protects(job, other) }
+        }
       }
     }
   }
@@ -98,7 +111,9 @@ fn Planner.try_tie(edit self, job: Job, tie: Tie, reach: Reach) {
   @shelf.release(before)
   drawn = job.draw_for(edit @shelf, members, reach)
   if job.covers_all(members, drawn) {
+    spec earlier = self
     @adopt(job, members, drawn)
+    proof adopting_keeps_ties(earlier, self, job, tie, members, drawn)
   } else {
     @shelf.release(drawn)
     @shelf.reclaim(before)
@@ -106,17 +121,17 @@ fn Planner.try_tie(edit self, job: Job, tie: Tie, reach: Reach) {
 }
 
 fn Planner.adopt(edit self, job: Job, members: [Member], drawn: [Supply]) {
-  proved require @is_sound(job) and job.are_members(members)
+  proved require @fits(job) and job.are_members(members)
   proved require drawn.size == members.size
     and every at, supply in drawn { job.fits(members[at].need, supply) }
   spec before = members.map(member => (old @supplies)[member.need])
-  claim @is_sound(job)
+  claim @fits(job) and @has_adopted(old self, job, members, drawn)
   claim every item: Text {
     held(@supplies, item) == held(old @supplies, item) + held(drawn, item) - held(before, item)
   }
 
   for at, member in members {
-    invariant @is_sound(job)
+    invariant @fits(job) and @has_adopted(old self, job, members[..at], drawn)
     invariant every later in at..members.size {
       identical(@supplies[members[later].need], before[later])
     }
@@ -132,8 +147,75 @@ fn Planner.adopt(edit self, job: Job, members: [Member], drawn: [Supply]) {
 }
 
 spec fn Planner.is_sound(self, job: Job) -> Bool {
+  @fits(job) and every tie: Tie {
+    if is_begun(tie, job.book, @supplies) { @protects(job, tie) }
+  }
+}
+
+// The tie is complete, and no other tie can take its items.
+spec fn Planner.protects(self, job: Job, tie: Tie) -> Bool {
+  is_made(tie, job.book, job.needs, @supplies) and every link in job.book.links {
+    if link.is_in(tie) { @tied_items.has(link.rule.from.item) }
+  }
+}
+
+spec fn Planner.fits(self, job: Job) -> Bool {
   @supplies.size == job.needs.size and every need, supply in @supplies { job.fits(need, supply) }
 }
 
 // How much of an item there is, whether or not a need holds it.
 spec fn Planner.stock(self, item: Str) -> Int { @shelf.left(item) + held(@supplies, item) }
+
+// The members have the drawn supplies and their items are marked, and the rest is as it was.
+spec fn Planner.has_adopted(
+  self,
+  before: Planner,
+  job: Job,
+  members: [Member],
+  drawn: [Supply],
+) -> Bool {
+  @supplies.size == job.needs.size
+    and before.supplies.size == job.needs.size
+    and members.size <= drawn.size
+    and (every item: Text {
+      if before.tied_items.has(item) { @tied_items.has(item) }
+    })
+    and (every at, member in members {
+      member.need < job.needs.size
+        and identical(@supplies[member.need], drawn[at])
+        and @tied_items.has(job.needs[member.need].item)
+    })
+    and every need, supply in @supplies {
+      identical(supply, before.supplies[need]) or any member in members { member.need == need }
+    }
+}
+
+proof fn adopting_keeps_ties(
+  before: Planner,
+  after: Planner,
+  job: Job,
+  tie: Tie,
+  members: [Member],
+  drawn: [Supply],
+) {
+  require before.is_sound(job), after.fits(job), after.has_adopted(before, job, members, drawn)
+  require job.are_members(members), job.are_all_of(members, tie)
+  require every at, member in members {
+    not before.tied_items.has(job.needs[member.need].item)
+      and drawn[at].is_only_by(member.link)
+      and drawn[at].total() == job.needs[member.need].quantity
+  }
+
+  claim after.is_sound(job)
+
+  prove after.protects(job, tie)
+  prove every other: Tie {
+    if before.protects(job, other) { after.protects(job, other) }
+  }
+
+  prove every other: Tie {
+    if is_begun(other, job.book, after.supplies) {
+      other == tie or is_begun(other, job.book, before.supplies)
+    }
+  }
+}

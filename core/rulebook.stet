@@ -40,6 +40,11 @@ pub type Rulebook {
   claim every tie, ids in @by_tie {
     every id in ids { id < @links.size and @links[id].is_in(tie) }
   }
+  claim every id, link in @links {
+    every tie: Tie {
+      if link.is_in(tie) { @by_tie.get(tie) is some(ids) and ids.has(id) }
+    }
+  }
   claim every _, ids in @by_tie { have_different_items(@links, ids) }
 
 // Rules of equal rank are tried in the order that they're given.
@@ -82,6 +87,10 @@ internal fn Rulebook.links_from(self, item: Str) -> [LinkId] {
 internal fn Rulebook.links_in(self, tie: Tie) -> [LinkId] {
   from self
   claim every id in result { id < @links.size and @links[id].is_in(tie) }
+  claim every id, link in @links {
+    if link.is_in(tie) { result.has(id) }
+  }
+
   claim have_different_items(@links, result)
 
   @by_tie.get(tie) else []

@@ -35,6 +35,7 @@ pub fn Search.apply(
   claim @has_same_rules(old self)
   claim supply.is_sound(@book, @context) and only_moved(old shelf, old supply, shelf, supply)
   claim every swap in supply.swaps { swap.link == id or (old supply).swaps.has(swap) }
+  claim supply.from_stock == old supply.from_stock
   claim supply.total() <= max(target, (old supply).total())
 
   @attempt(edit shelf, edit supply, id, target, reach)
@@ -66,6 +67,7 @@ fn Search.retry(
   claim @has_same_rules(old self)
   claim supply.is_sound(@book, @context) and only_moved(old shelf, old supply, shelf, supply)
   claim every swap in supply.swaps { swap.link == id or (old supply).swaps.has(swap) }
+  claim supply.from_stock == old supply.from_stock
   claim supply.total() <= (old supply).total() + more
 
   before = supply.covered()
@@ -92,6 +94,7 @@ fn Search.attempt(
   claim @has_same_rules(old self)
   claim supply.is_sound(@book, @context) and only_moved(old shelf, old supply, shelf, supply)
   claim every swap in supply.swaps { swap.link == id or (old supply).swaps.has(swap) }
+  claim supply.from_stock == old supply.from_stock
   claim supply.total() <= max(target, (old supply).total())
 
   rule = @book.link(id).rule

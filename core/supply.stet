@@ -142,3 +142,7 @@ pub spec fn only_moved(old_shelf: Shelf, old_supply: Supply, shelf: Shelf, suppl
 pub spec fn held(supplies: [Supply], item: Str) -> Int {
   supplies.sum(supply => supply.holds(item))
 }
+
+pub spec fn Supply.is_only_by(self, link: Int) -> Bool {
+  @from_stock == 0 and every swap in @swaps { swap.link == link }
+}
