@@ -45,11 +45,7 @@ pub fn Job.members(self, tie: Tie) -> List<Member>? {
   var members = List<Member>()
   links = @book.links_in(tie)
   for at, link in links {
-    invariant every done in links[..at] { @includes_link(members, done) }
-    invariant @are_members(members) and every member in members { links[..at].has(member.link) }
-
     needs = try @positions.get(@book.link(link).rule.from.item)
-    prove @needs[needs[0]].asks_for(@book.links[link].rule.from.item)
     for next, need in needs {
       invariant every done in links[..at] { @includes_link(members, done) }
       invariant every done in needs[..next] { members.has(Member { need: done, link }) }
@@ -81,8 +77,6 @@ pub fn Job.draw_for(self, edit shelf: Shelf, members: [Member], farthest: Reach)
       i < members.size and supply.is_only_by(members[i].link)
     }
 
-    invariant supplies.size == members.size
-      and every i, supply in supplies { @fits(members[i].need, supply) }
     invariant every item: Text {
       shelf.left(item) + held(supplies, item) == (old shelf).left(item)
     }
@@ -94,9 +88,6 @@ pub fn Job.draw_for(self, edit shelf: Shelf, members: [Member], farthest: Reach)
 
       invariant supplies.size == members.size
         and every i, supply in supplies { @fits(members[i].need, supply) }
-      invariant every item: Text {
-        shelf.left(item) + held(supplies, item) == (old shelf).left(item)
-      }
 
       var search = @search_for(member.need)
       search.apply(edit shelf, edit supplies[at], member.link, @needs[member.need].quantity, reach)

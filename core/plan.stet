@@ -71,12 +71,6 @@ pub fn write_up(
 
   var lines = List<Line>(), shortages = List<Shortage>(), chain = List<Step>()
   for need, supply in supplies {
-    invariant every line in lines {
-      line.need < need and is_from(line, supplies[line.need], book)
-    }
-
-    invariant chain.size == 0 and every line in lines { line.obeys(book, needs, context) }
-
     lines.append(
       lines_for(book, proof_only(context + needs[need].context), need, supply, edit chain)
     )

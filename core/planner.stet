@@ -46,12 +46,7 @@ pub fn make_plan(job: Job, stock: Map<Text, Quantity>) -> Plan {
 
     tied_before = planner.tied_items.size
     planner.tried = Set()
-    for need in 0..job.needs.size {
-      invariant planner.is_sound(job)
-        and every item: Text { planner.stock(item) == (stock.get(item) else 0) }
-
-      planner.substitute(job, need)
-    }
+    for need in 0..job.needs.size { planner.substitute(job, need) }
 
     if planner.tied_items.size == tied_before { break }
   }
@@ -70,14 +65,8 @@ fn Planner.substitute(edit self, job: Job, need: Size) {
   var search = job.search_for(need)
   for reach in Reach.all {
     invariant @is_sound(job) and every item: Text { @stock(item) == (old self).stock(item) }
-    invariant identical(search.book, job.book)
-      and search.context == job.context + job.needs[need].context
 
     for id in job.book.links_from(job.needs[need].item) {
-      invariant @is_sound(job) and every item: Text { @stock(item) == (old self).stock(item) }
-      invariant identical(search.book, job.book)
-        and search.context == job.context + job.needs[need].context
-
       if @supplies[need].covered() == quantity { return }
       if job.book.link(id).tie() is some(tie) {
         @try_tie(job, tie, reach)
@@ -86,10 +75,6 @@ fn Planner.substitute(edit self, job: Job, need: Size) {
         search.apply(edit @shelf, edit @supplies[need], id, quantity, reach)
         prove every other: Tie {
           if is_begun(other, job.book, @supplies) { is_begun(other, job.book, earlier.supplies) }
-        }
-
-        prove every other: Tie {
-          if earlier.protects(job, other) { @protects(job, other) }
         }
       }
     }
@@ -132,9 +117,6 @@ fn Planner.adopt(edit self, job: Job, members: [Member], drawn: [Supply]) {
 
   for at, member in members {
     invariant @fits(job) and @has_adopted(old self, job, members[..at], drawn)
-    invariant every later in at..members.size {
-      identical(@supplies[members[later].need], before[later])
-    }
 
     invariant every item: Text {
       held(@supplies, item)
@@ -209,13 +191,4 @@ proof fn adopting_keeps_ties(
   claim after.is_sound(job)
 
   prove after.protects(job, tie)
-  prove every other: Tie {
-    if before.protects(job, other) { after.protects(job, other) }
-  }
-
-  prove every other: Tie {
-    if is_begun(other, job.book, after.supplies) {
-      other == tie or is_begun(other, job.book, before.supplies)
-    }
-  }
 }

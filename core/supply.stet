@@ -122,14 +122,6 @@ pub proof fn empty_swap_holds_nothing(swap: Swap, book: Rulebook, context: [Text
   claim if swap.replaced == 0 {
     every item: Text { swap.holds(item) == 0 }
   }
-
-  prove if swap.replaced == 0 {
-    every part in swap.parts { part.total() == 0 }
-  }
-
-  prove if swap.replaced == 0 {
-    every part in swap.parts { part.from_stock == 0 and part.swaps.size == 0 }
-  }
 }
 
 // Stock has only moved between the shelf and the supply, so that none was made or lost.

@@ -84,8 +84,4 @@ pub proof fn writing_keeps_ties(plan: Plan, book: Rulebook, needs: [Need], suppl
   }
 
   claim keeps_ties(plan, book, needs)
-
-  prove every tie: Tie {
-    if is_made(tie, book, needs, supplies) { makes(plan, tie, book, needs) }
-  }
 }
