@@ -1,0 +1,41 @@
+// Inputs on which a careless search would take exponential or quadratic time.
+
+import standin { Need, Quantity, Rule, Rulebook }
+import ./shorthand { revised, rule, stock_of }
+
+test "scraps in a family of parts don't make the search try every path" {
+  var rules = List<Rule>(), scraps = List<Text>()
+  for i in 0..16 {
+    if i > 0 { scraps.push("p{i}") }
+    for j in 0..16 {
+      if i != j { rules.push(rule("p{i} > 2 p{j}")) }
+    }
+  }
+
+  expect revised(rules, "9 p0", scraps.join(", ")) == "short 9 p0"
+}
+
+test "a chain may be thousands of steps long" {
+  book = Rulebook(List.filled_by(5_000, i => rule("p{i} > p{i + 1}")))
+  plan = standin.plan(book, [Need("p0", 5)], [], stock_of("3 p5000"))
+  expect plan.lines.map(line => (line.quantity, line.chain.size)) == [(3, 5_000)]
+}
+
+test "a tie over thousands of needs turns on its last unit" {
+  book = Rulebook([Rule { ..rule("a > x"), tie: "pair" }, Rule { ..rule("b > y"), tie: "pair" }])
+  needs = List.filled(10_000, Need("a", 1)) + List.filled(10_000, Need("b", 1))
+  expect standin.plan(book, needs, [], stock_of("10000 x, 9999 y")).lines.is_empty()
+  expect standin.plan(book, needs, [], stock_of("10000 x, 10000 y")).shortages.is_empty()
+}
+
+test "thousands of ties are made in one plan" {
+  var rules = List<Rule>(), needs = List<Need>(), stock = Map<Text, Quantity>()
+  for i in 0..10_000 {
+    rules.push(Rule { ..rule("old{i} > new{i}"), tie: "pair{i / 2}" })
+    needs.push(Need("old{i}", 1))
+    stock["new{i}"] = 1
+  }
+
+  plan = standin.plan(Rulebook(rules), needs, [], stock)
+  expect plan.lines.size == 10_000 and plan.shortages.is_empty()
+}
