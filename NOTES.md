@@ -26,3 +26,10 @@
 - Once a tie has replaced an item, no other tie that includes that item is made.
 - Stock that a tie frees goes first to the needs further down the list, and then to earlier ones
   that were left short.
+- Among chains, the ranks decide and not the length. So a long chain through better-ranked rules is
+  used before a shorter one through worse.
+- The parts of a kit choose their stand-ins in the rule's order, and one doesn't switch to a worse
+  stand-in to help another.
+- To stay fast, the search doesn't always try a chained rule again after it has run out for a need.
+  Where kits or uneven ratios compete for the same stock, that can, rarely, leave a need short that
+  another chain would have filled.
