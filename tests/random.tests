@@ -1,5 +1,6 @@
 // Judges plans for random problems by the spec's words, using none of the package's own logic.
 
+import random
 import standin { Amount, Line, Need, Plan, Rule, Step }
 import ./worlds { World }
 
@@ -133,4 +134,20 @@ fn judge_cover(world: World, lines: [Line], item: Str, depth: Size) -> Int {
   }
 
   covered
+}
+
+test "huge quantities and ratios don't overflow" {
+  most = Int.max_value()
+  sizes = [1, 2, 3, 1 << 32, most / 2, most - 1, most]
+  for seed in 0..5_000 {
+    var world = World(seed), rng = random.new(u64(seed))
+    for edit rule in world.rules {
+      rule.from.quantity = sizes[rng.below(7)]
+      for edit part in rule.to { part.quantity = sizes[rng.below(7)] }
+    }
+
+    for edit need in world.needs { need.quantity = sizes[rng.below(7)] }
+    for item in world.stock.keys() { world.stock[item] = sizes[rng.below(7)] }
+    judge_stock(world, world.plan())
+  }
 }
