@@ -9,10 +9,6 @@ import ./core/rule
 import ./core/rulebook
 import ./core/ties { keeps_ties }
 
-pub type Tie = rulebook.Tie
-
-pub type Link = rulebook.Link
-
 pub type Quantity = rule.Quantity
 pub type Positive = rule.Positive
 pub type Amount = rule.Amount
@@ -26,6 +22,11 @@ pub type Plan = plans.Plan
 pub type Line = plans.Line
 pub type Step = plans.Step
 pub type Shortage = plans.Shortage
+
+// Only claims use these. `Rulebook.new` claims that a book's links are just the directions that its
+// rules allow, and the claims on `plan` are about those links.
+pub type Link = rulebook.Link
+pub type Tie = rulebook.Tie
 
 // Revises a list of needs to fit the stock. Earlier needs are served first. The context is a list
 // of tags, which rules test by `only_if` and `unless`.
