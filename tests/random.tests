@@ -11,19 +11,10 @@ test "every plan keeps the rules" {
   for seed in 0..world_count {
     world = World(seed)
     plan = world.plan()
-    judge_stock(world, plan)
-    for at, need in world.needs {
-      short = plan.shortages.filter(shortage => shortage.need == at)
-      expect short.all(shortage => shortage.item == need.item)
-      covered = judge_cover(world, plan.lines.filter(line => line.need == at), need.item, depth: 0)
-      expect covered + short.sum(shortage => shortage.quantity) == need.quantity
-    }
-
+    judge(world, plan)
     for line in plan.lines {
-      judge_chain(world, line)
       if line.chain.size > 1 { chained += 1 }
       for step in line.chain {
-        judge_tie(world, plan, step)
         if step.is_backward { backward += 1 }
         if rule_of(world, step).tie is not none { tied += 1 }
       }
@@ -75,6 +66,21 @@ fn is_allowed(world: World, need: Need, rule: Rule) -> Bool {
   rule.only_if.all(tag => tags.has(tag)) and tags.all(tag => not rule.unless.has(tag))
 }
 
+fn judge(world: World, plan: Plan) {
+  judge_stock(world, plan)
+  for at, need in world.needs {
+    short = plan.shortages.filter(shortage => shortage.need == at)
+    expect short.size <= 1 and short.all(shortage => shortage.item == need.item)
+    covered = judge_cover(world, plan.lines.filter(line => line.need == at), need.item, depth: 0)
+    expect covered + short.sum(shortage => shortage.quantity) == need.quantity
+  }
+
+  for line in plan.lines {
+    judge_chain(world, line)
+    for step in line.chain { judge_tie(world, plan, step) }
+  }
+}
+
 fn judge_stock(world: World, plan: Plan) {
   var accounted = copy plan.leftover
   for line in plan.lines { accounted.get_or_insert(line.item, 0) += line.quantity }
@@ -119,12 +125,7 @@ fn judge_cover(world: World, lines: [Line], item: Str, depth: Size) -> Int {
     expect from.item == item and step.from.item == item
     expect kit.all(line => parts.any(part => part.item == line.chain[depth].to.item))
     for part in parts {
-      due = if rule.in_batches {
-        step.from.quantity.ceil_div(from.quantity) * part.quantity
-      } else {
-        (step.from.quantity * part.quantity).ceil_div(from.quantity)
-      }
-
+      due = due_for(rule, from, part, step.from.quantity) else panic("more than any stock holds")
       through = kit.filter(line => line.chain[depth].to.item == part.item)
       expect through.all(line => line.chain[depth] == Step { ..step, to: Amount(part.item, due) })
       expect judge_cover(world, through, part.item, depth + 1) == due
@@ -136,9 +137,19 @@ fn judge_cover(world: World, lines: [Line], item: Str, depth: Size) -> Int {
   covered
 }
 
-test "huge quantities and ratios don't overflow" {
+// Returns none if it's more than an Int holds.
+fn due_for(rule: Rule, from: Amount, part: Amount, replaced: Int) -> Int? {
+  if rule.in_batches {
+    return replaced.ceil_div(from.quantity).checked_mul(part.quantity)
+  }
+
+  replaced.mul_div(part.quantity, from.quantity, :ceiling)
+}
+
+test "huge quantities and ratios keep the rules too" {
   most = Int.max_value()
   sizes = [1, 2, 3, 1 << 32, most / 2, most - 1, most]
+  var kits = 0, shortages = 0
   for seed in 0..5_000 {
     var world = World(seed), rng = random.new(u64(seed))
     for edit rule in world.rules {
@@ -148,6 +159,15 @@ test "huge quantities and ratios don't overflow" {
 
     for edit need in world.needs { need.quantity = sizes[rng.below(7)] }
     for item in world.stock.keys() { world.stock[item] = sizes[rng.below(7)] }
-    judge_stock(world, world.plan())
+    plan = world.plan()
+    judge(world, plan)
+    shortages += plan.shortages.count(shortage => shortage.quantity > 1 << 32)
+    for line in plan.lines {
+      kits += line.chain.count(
+        step => step.to.quantity > 1 << 32 and rule_of(world, step).to.size > 1
+      )
+    }
   }
+
+  expect kits > 200 and shortages > 200
 }
