@@ -33,3 +33,6 @@
 - To stay fast, the search doesn't always try a chained rule again after it has run out for a need.
   Where kits or uneven ratios compete for the same stock, that can, rarely, leave a need short that
   another chain would have filled.
+- The search asks a kit's parts for all that's missing, and gives back what it can't use. So where
+  the parts compete for the same stock, one may, rarely, be left with a worse stand-in than it
+  would have had if only the final quantity had been asked for.

@@ -27,12 +27,7 @@ test "every plan keeps the rules" {
 
 test "with one-for-one rules, a need is only short if nothing that it could use is left" {
   for seed in 0..world_count {
-    var world = World(seed)
-    for edit rule in world.rules {
-      rule.from.quantity = 1
-      rule.to = [Amount(rule.to[0].item)]
-    }
-
+    world = World(seed).one_for_one()
     plan = world.plan()
     for shortage in plan.shortages {
       expect not reaches_leftover(world, plan, world.needs[shortage.need], [shortage.item])

@@ -43,6 +43,29 @@ pub fn World.new(seed: Size) -> World {
   World { rules, needs, context: tags(edit rng, one_in: 3), stock }
 }
 
+pub fn World.one_for_one(take self) -> World {
+  for edit rule in @rules {
+    rule.from.quantity = 1
+    rule.to = [Amount(rule.to[0].item)]
+  }
+
+  self
+}
+
+// Keeps only the first part of each kit. Half of the one-way rules then get a scarce part that no
+// other rule names, so that they have to give stock back, but their parts never compete for it.
+pub fn World.with_separate_parts(take self, seed: Size) -> World {
+  var rng = random.new(~u64(seed))
+  for edit rule in @rules {
+    rule.to.truncate(1)
+    if rule.two_way or rng.below(2) == 0 { continue }
+    rule.to.insert(rng.below(2), Amount("for-{rule.name}"))
+    @stock["for-{rule.name}"] = rng.below(5)
+  }
+
+  self
+}
+
 // The rule replaces the first of the items with some of the next ones.
 fn random_rule(edit rng: random.Rng, name: Str, items: [Text], two_way: Bool) -> Rule {
   amounts = items.map(item => Amount(item, 1 + rng.below(3)))

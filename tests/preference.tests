@@ -1,0 +1,36 @@
+// Which stand-in is chosen, and which need gets it.
+
+import ./model { model_plan }
+import ./worlds { World }
+
+const world_count = 20_000
+
+test "with one-for-one rules, the plan is the model's" {
+  set_time_limit(120s)
+  for seed in 0..world_count {
+    world = World(seed).one_for_one()
+    expect world.plan() == model_plan(world)
+  }
+}
+
+test "with ratios, batches and kits whose parts don't compete, the plan is the model's" {
+  set_time_limit(120s)
+  for seed in 0..world_count {
+    world = World(seed).with_separate_parts(seed)
+    expect world.plan() == model_plan(world)
+  }
+}
+
+// The search asks for all that's missing and gives back the excess, where the model asks for just
+// what it keeps. So where a kit's parts compete, they can share out the stock differently, as
+// NOTES.md says. These are all the worlds in which they do.
+test "with any kits, the plan is the model's in all but the known worlds" {
+  set_time_limit(120s)
+  var different = List<Size>()
+  for seed in 0..world_count {
+    world = World(seed)
+    if world.plan() != model_plan(world) { different.push(seed) }
+  }
+
+  expect different == [6188, 10575, 14194, 18844]
+}
