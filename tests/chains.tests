@@ -36,6 +36,18 @@ test "a stand-in that's in stock beats a better one that needs a chain" {
     == "1 c for 1 a [a>c] for 1 kit [kit>a]; 1 z for 1 kit [kit>a]; short 1 kit"
 }
 
+test "a stand-in's own stand-ins are used by rank" {
+  rules = [rule("a > b"), Rule { ..rule("b > c"), rank: 1 }, rule("b > d")]
+  expect revised(rules, "3 a", "9 c, 2 d")
+    == "2 d for 2 b [b>d] for 3 a [a>b]; 1 c for 1 b [b>c] for 3 a [a>b]"
+}
+
+test "a kit with a scarce part keeps the best of what it found for the others" {
+  rules = [rule("a > b, z"), rule("b > c"), rule("b > d"), rule("b > e"), rule("c > f")]
+  expect revised(rules, "4 a", "b, d, e, f, 2 z")
+    == "1 b for 2 a [a>b]; 1 d for 1 b [b>d] for 2 a [a>b]; 2 z for 2 a [a>b]; short 2 a"
+}
+
 test "a stand-in that's partly in stock is only rounded up once" {
   expect revised([rule("3 a > 2 b"), rule("b > c")], "3 a", "b, c")
     == "1 b for 3 a [a>b]; 1 c for 1 b [b>c] for 3 a [a>b]"
@@ -56,6 +68,14 @@ test "a chain that an incomplete kit gave up serves the next rule" {
     == "1 e for 1 d [d>e] for 1 b [b>d] for 1 c [c>b] for 1 a [a>c]; short 1 a"
 }
 
+test "a chain that an incomplete kit gave up keeps its rank, deep in another chain" {
+  texts = ["top > 2 a", "a > b, z", "a > c", "a > w", "c > b", "b > d", "d > e", "w > v"]
+  rules = texts.map(text => rule(text))
+  expect revised(rules, "top", each("e, v", "e, 9 v"))
+    == "1 e for 1 d [d>e] for 1 b [b>d] for 1 c [c>b] for 1 a [a>c] for 1 top [top>a]; "
+      + "1 v for 1 w [w>v] for 1 a [a>w] for 1 top [top>a]"
+}
+
 test "a family of parts that all replace each other doesn't take forever" {
   var rules = List<Rule>()
   for i in 0..25 {
@@ -71,6 +91,13 @@ test "two parts of a kit share a scarce stand-in" {
   plan = standin.plan(Rulebook(rules), needs_of(each("10 a", "10 top")), [], stock_of("{stock} d"))
   expect plan.shortages.sum(shortage => shortage.quantity) == 10 - stock / 3
   expect plan.leftover.get("d") == stock % 3
+}
+
+test "a shared stand-in goes as far as it can, even if one part takes nearly all of it" {
+  rules = [rule("a > 99 b, c"), rule("b > d"), rule("c > d")]
+  needed = each(2..20)
+  plan = standin.plan(Rulebook(rules), needs_of("{needed} a"), [], stock_of("{needed - 1}00 d"))
+  expect plan.shortages.map(shortage => shortage.quantity) == [1]
 }
 
 test "sharing a stand-in is quick for any quantity" {

@@ -1,5 +1,5 @@
 import standin { Need, Rule, Rulebook }
-import ./shorthand { revised, rule, stock_of, summary }
+import ./shorthand { needs_of, revised, rule, stock_of, summary }
 
 fn tied(text: Str, tie: Str = "pair") -> Rule { Rule { ..rule(text), tie } }
 
@@ -37,6 +37,12 @@ test "a tie takes its turn by rank, and the next rule is tried if it fails" {
   expect revised(rules, "a, b", "b, x, z") == "1 z for 1 a [a>z]; 1 b"
 }
 
+test "a tie that needs a chain waits for the stand-ins that are in stock" {
+  rules = pair + [rule("x > w"), rule("a > z")]
+  expect revised(rules, "a, b", "b, w, y, z") == "1 z for 1 a [a>z]; 1 b"
+  expect revised(rules, "a, b", "b, w, y") == "1 w for 1 x [x>w] for 1 a [a>x]; 1 y for 1 b [b>y]"
+}
+
 test "a tie can use its members' earlier stand-ins, and restores them if it fails" {
   rules = pair + [rule("b > x")]
   expect revised(rules, "b, a", "x, y") == "1 y for 1 b [b>y]; 1 x for 1 a [a>x]"
@@ -54,6 +60,27 @@ test "a second tie can't break the first" {
 test "what a tie frees can serve a need that was left short" {
   expect revised(pair + [rule("c > b")], "c, a, b", "b, x, y")
     == "1 b for 1 c [c>b]; 1 x for 1 a [a>x]; 1 y for 1 b [b>y]"
+}
+
+test "a tie is tried again once another has freed what it needs" {
+  rules = pair + [tied("c > v", "other"), tied("x > w", "other")]
+  expect revised(rules, "a, b, c, x", "b, v, w, x, y")
+    == "1 x for 1 a [a>x]; 1 y for 1 b [b>y]; 1 v for 1 c [c>v]; 1 w for 1 x [x>w]"
+}
+
+test "freed stock is handed up the list through any number of ties" {
+  // Each tie needs the item that the next one frees, so only the last can be made at first.
+  count = each(1..=8)
+  var rules: List<Rule> = [rule("first > kept0")], needs = needs_of("first")
+  var stock = stock_of("{count} new, kept{count}")
+  for at in 0..count {
+    rules.push(tied("gone{at} > kept{at + 1}", "t{at}"))
+    rules.push(tied("kept{at} > new", "t{at}"))
+    needs.append([Need("gone{at}", 1), Need("kept{at}", 1)])
+    stock["kept{at}"] = 1
+  }
+
+  expect standin.plan(Rulebook(rules), needs, [], stock).shortages.is_empty()
 }
 
 test "a tied rule can start a chain, but not continue one" {
