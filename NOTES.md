@@ -26,6 +26,8 @@
 - Once a tie has replaced an item, no other tie that includes that item is made.
 - Stock that a tie frees goes first to the needs further down the list, and then to earlier ones
   that were left short.
+- A tie that failed has another turn, at the next of its needs that's short, once a second tie has
+  freed stock that it could use.
 - Among chains, the ranks decide and not the length. So a long chain through better-ranked rules is
   used before a shorter one through worse.
 - The parts of a kit choose their stand-ins in the rule's order, and one doesn't switch to a worse

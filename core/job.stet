@@ -61,8 +61,15 @@ pub fn Job.members(self, tie: Tie) -> List<Member>? {
   members
 }
 
-// Draws a new supply for each member, by its link alone. Some may fall short.
-pub fn Job.draw_for(self, edit shelf: Shelf, members: [Member], farthest: Reach) -> List<Supply> {
+// Draws a new supply for each member, by its link alone. Some may fall short. The links whose
+// parts were looked for are added to `asked`.
+pub fn Job.draw_for(
+  self,
+  edit shelf: Shelf,
+  members: [Member],
+  farthest: Reach,
+  edit asked: Set<LinkId>,
+) -> List<Supply> {
   proved require @are_members(members)
   claim every i, supply in result { i < members.size and supply.is_only_by(members[i].link) }
   claim result.size == members.size
@@ -90,7 +97,9 @@ pub fn Job.draw_for(self, edit shelf: Shelf, members: [Member], farthest: Reach)
         and every i, supply in supplies { @fits(members[i].need, supply) }
 
       var search = @search_for(member.need)
+      search.asked = Set<LinkId>()
       search.apply(edit shelf, edit supplies[at], member.link, @needs[member.need].quantity, reach)
+      if search.asked is some(ids) { asked.add_all(ids) }
     }
 
     if reach == farthest { break }

@@ -3,7 +3,7 @@
 import ./job { Job, Member }
 import ./plan { Plan, used, write_up }
 import ./rule { Quantity }
-import ./rulebook { Tie }
+import ./rulebook { LinkId, Tie }
 import ./search { Reach }
 import ./supply { Shelf, Supply, held }
 import ./ties { is_begun, is_made, keeps_ties, writing_keeps_ties }
@@ -16,6 +16,9 @@ type Planner {
   tied_items: Set<Text> = Set(),
   // The ties that have been tried in this pass. Every need in a tie would otherwise try it again.
   tried: Set<(Tie, Reach)> = Set(),
+  // The items that the failed ones looked for. They're worth another try once any of these is
+  // freed.
+  awaited: Set<Text> = Set(),
 }
 
 pub fn make_plan(job: Job, stock: Map<Text, Quantity>) -> Plan {
@@ -45,7 +48,7 @@ pub fn make_plan(job: Job, stock: Map<Text, Quantity>) -> Plan {
       and every item: Text { planner.stock(item) == (stock.get(item) else 0) }
 
     tied_before = planner.tied_items.size
-    planner.tried = Set()
+    planner.forget_tries()
     for need in 0..job.needs.size { planner.substitute(job, need) }
 
     if planner.tied_items.size == tied_before { break }
@@ -94,15 +97,25 @@ fn Planner.try_tie(edit self, job: Job, tie: Tie, reach: Reach) {
   // What the members hold is released first, since the tie may need it.
   before = members.map(member => @supplies[member.need])
   @shelf.release(before)
-  drawn = job.draw_for(edit @shelf, members, reach)
+  var asked = Set<LinkId>()
+  drawn = job.draw_for(edit @shelf, members, reach, edit asked)
   if job.covers_all(members, drawn) {
     spec earlier = self
     @adopt(job, members, drawn)
     proof adopting_keeps_ties(earlier, self, job, tie, members, drawn)
+    if before.any(supply => supply.holds_any(@awaited)) { @forget_tries() }
   } else {
     @shelf.release(drawn)
     @shelf.reclaim(before)
+    for id in asked {
+      @awaited.extend(job.book.link(id).rule.to.map(part => part.item))
+    }
   }
+}
+
+fn Planner.forget_tries(edit self) {
+  @tried = Set()
+  @awaited = Set()
 }
 
 fn Planner.adopt(edit self, job: Job, members: [Member], drawn: [Supply]) {

@@ -18,6 +18,8 @@ pub type Search {
   spent: Set<LinkId> = Set(),
   // Whether an item that had run out has been given back, so that a spent link might work now.
   has_restocked: Bool = false,
+  // The links whose parts have been looked for in stock. They're only noted if this is set.
+  pub asked: Set<LinkId>? = none,
 }
 
 pub fn Search.new(book: Rulebook, take context: List<Text>) -> Search { Search { book, context } }
@@ -107,6 +109,7 @@ fn Search.attempt(
   var swap = supply.remove_swap(id) else Swap(id, rule)
   wanted = swap.replaced + missing
   @path.add(supply.item)
+  if edit @asked is some(asked) { asked.add(id) }
 
   // allow(may-not-terminate): each level adds an item to the path, which never has one twice.
   @grow(edit shelf, edit swap, wanted, reach)

@@ -21,6 +21,11 @@ pub fn Supply.covered(self) -> Quantity {
   @from_stock + @swaps.sum(swap => swap.replaced)
 }
 
+pub fn Supply.holds_any(self, items: Set<Text>) -> Bool {
+  (@from_stock > 0 and items.has(@item))
+    or @swaps.any(swap => swap.parts.any(part => part.holds_any(items)))
+}
+
 pub fn Supply.remove_swap(edit self, link: LinkId) -> Swap? {
   at = try @swaps.find_where(swap => swap.link == link)
   @swaps.remove(at)

@@ -1,7 +1,7 @@
 // Inputs on which a careless search would take exponential or quadratic time.
 
 import standin { Need, Quantity, Rule, Rulebook }
-import ./shorthand { revised, rule, stock_of }
+import ./shorthand { needs_of, revised, rule, stock_of }
 
 test "scraps in a family of parts don't make the search try every path" {
   var rules = List<Rule>(), scraps = List<Text>()
@@ -38,4 +38,19 @@ test "thousands of ties are made in one plan" {
 
   plan = standin.plan(Rulebook(rules), needs, [], stock)
   expect plan.lines.size == 10_000 and plan.shortages.is_empty()
+}
+
+test "a large tie that fails isn't tried again after each of thousands of others" {
+  var rules: List<Rule> = [
+    Rule { ..rule("a > x"), tie: "large" },
+    Rule { ..rule("b > y"), tie: "large" },
+  ]
+  var needs = needs_of("b"), stock = stock_of("99999 x, 99999 new")
+  for i in 0..20_000 {
+    rules.push(Rule { ..rule("old{i} > new"), tie: "pair{i / 2}" })
+    needs.append([Need("a", 1), Need("old{i}", 1)])
+    stock["old{i}"] = i % 2
+  }
+
+  expect standin.plan(Rulebook(rules), needs, [], stock).lines.size == 20_000
 }

@@ -21,6 +21,14 @@ test "with ratios, batches and kits whose parts don't compete, the plan is the m
   }
 }
 
+test "where ties free stock for each other, the plan is the model's" {
+  set_time_limit(120s)
+  for seed in 0..world_count {
+    world = World.of_ties(seed).one_for_one()
+    expect world.plan() == model_plan(world)
+  }
+}
+
 // The search asks for all that's missing and gives back the excess, where the model asks for just
 // what it keeps. So where a kit's parts compete, they can share out the stock differently, as
 // NOTES.md says. These are all the worlds in which they do.

@@ -68,6 +68,15 @@ test "a tie is tried again once another has freed what it needs" {
     == "1 x for 1 a [a>x]; 1 y for 1 b [b>y]; 1 v for 1 c [c>v]; 1 w for 1 x [x>w]"
 }
 
+test "a tie that failed has its turn again further down the list, if stock has been freed" {
+  ties = pair + [tied("c > v", "other"), tied("x > w", "other")]
+  made = "1 x for 1 a [a>x]; 1 v for 1 c [c>v]; 1 y for 1 b [b>y]; 1 w for 1 x [x>w]"
+
+  // The need for b comes before the one for e, and its tie comes before its other rule.
+  expect revised(ties + [rule("e > x")], "a, c, b, e, x", "v, w, x, y") == "{made}; short 1 e"
+  expect revised(ties + [rule("a > z"), rule("b > z")], "a, c, b, x", "v, w, x, y, 2 z") == made
+}
+
 test "freed stock is handed up the list through any number of ties" {
   // Each tie needs the item that the next one frees, so only the last can be made at first.
   count = each(1..=8)

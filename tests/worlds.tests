@@ -43,6 +43,30 @@ pub fn World.new(seed: Size) -> World {
   World { rules, needs, context: tags(edit rng, one_in: 3), stock }
 }
 
+// Each tie has a missing item and one that's in stock, which the other rules can use as a stand-in
+// once the tie has freed it.
+pub fn World.of_ties(seed: Size) -> World {
+  var rng = random.new(u64(seed)), rules = List<Rule>(), needs = List<Need>()
+  var stock: Map<Text, Quantity> = Map.of_pairs([("plenty", 99)])
+  for tie in 0..3 {
+    for item in ["gone{tie}", "kept{tie}"] {
+      rules.push(Rule { ..small_rule(edit rng, "t-{item}", item), tie: "t{tie}" })
+      needs.push(Need(item, 1 + rng.below(2)))
+    }
+
+    stock["kept{tie}"] = 1 + rng.below(2)
+  }
+
+  for at in 0..6 {
+    from = "{["gone", "kept", "a"][rng.below(3)]}{rng.below(3)}"
+    rules.push(small_rule(edit rng, "r{at}", from))
+  }
+
+  for at in 0..3 { needs.push(Need("a{at}", rng.below(4))) }
+  rng.shuffle(edit needs)
+  World { rules, needs, context: [], stock }
+}
+
 pub fn World.one_for_one(take self) -> World {
   for edit rule in @rules {
     rule.from.quantity = 1
@@ -81,6 +105,13 @@ fn random_rule(edit rng: random.Rng, name: Str, items: [Text], two_way: Bool) ->
     only_if: tags(edit rng, one_in: 10),
     unless: tags(edit rng, one_in: 10),
   }
+}
+
+fn small_rule(edit rng: random.Rng, name: Str, from: Str) -> Rule {
+  all: List<Text> = ["kept0", "kept1", "kept2", "plenty", "plenty", "a0"]
+  stand_ins = all.filter(item => item != from)
+  to = Amount(stand_ins[rng.below(stand_ins.size)], [1, 1, 2][rng.below(3)])
+  Rule { name, from: Amount(from), to: [to], rank: rng.below(3) }
 }
 
 fn shuffled_items(edit rng: random.Rng) -> List<Text> {
