@@ -42,22 +42,46 @@ pub fn make_plan(job: Job, stock: Map<Text, Quantity>) -> Plan {
   }
 
   // A tie gives back the items that it replaces, so the needs that are still short get another try.
-  var planner = Planner { shelf, supplies }
+  var planner = Planner { shelf, supplies }, follows_tie = false
   loop {
     invariant planner.is_sound(job)
       and every item: Text { planner.stock(item) == (stock.get(item) else 0) }
 
     tied_before = planner.tied_items.size
-    planner.forget_tries()
-    for need in 0..job.needs.size { planner.substitute(job, need) }
+    gave_back = planner.run_pass(job)
+    made_tie = planner.tied_items.size > tied_before
 
-    if planner.tied_items.size == tied_before { break }
+    // A need may also give back a stand-in, once a tie has freed a better one. That earns only one
+    // more pass, since two needs could go on trading with each other, a unit at a time.
+    if not made_tie and not (gave_back and follows_tie) { break }
+    follows_tie = made_tie
   }
 
   spec chosen = planner.supplies
   plan = write_up(job.book, job.needs, job.context, planner.supplies, take planner.shelf)
   proof writing_keeps_ties(plan, job.book, job.needs, chosen)
   plan
+}
+
+// Gives each need that's short a turn, and returns whether any of them gave up a stand-in.
+fn Planner.run_pass(edit self, job: Job) -> Bool {
+  proved require @is_sound(job)
+  claim @is_sound(job) and every item: Text { @stock(item) == (old self).stock(item) }
+
+  @forget_tries()
+  var gave_back = false
+  for at, need in job.needs {
+    invariant @is_sound(job) and every item: Text { @stock(item) == (old self).stock(item) }
+
+    if @supplies[at].covered() == need.quantity { continue }
+    before = @supplies[at].stand_ins()
+    @substitute(job, at)
+    if before.items.is_empty() { continue }
+    after = @supplies[at].stand_ins()
+    if before.items.any((item, quantity) => after.left(item) < quantity) { gave_back = true }
+  }
+
+  gave_back
 }
 
 fn Planner.substitute(edit self, job: Job, need: Size) {

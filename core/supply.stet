@@ -26,6 +26,13 @@ pub fn Supply.holds_any(self, items: Set<Text>) -> Bool {
     or @swaps.any(swap => swap.parts.any(part => part.holds_any(items)))
 }
 
+// Returns the stock that the supply's swaps hold.
+pub fn Supply.stand_ins(self) -> Shelf {
+  var shelf = Shelf { items: Map() }
+  for swap in @swaps { shelf.release(swap.parts) }
+  shelf
+}
+
 pub fn Supply.remove_swap(edit self, link: LinkId) -> Swap? {
   at = try @swaps.find_where(swap => swap.link == link)
   @swaps.remove(at)

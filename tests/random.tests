@@ -25,6 +25,20 @@ test "every plan keeps the rules" {
   expect chained > 200 and backward > 200 and tied > 200
 }
 
+test "plans keep the rules where ties free stock for each other" {
+  set_time_limit(120s)
+  with_kits = each(false, true)
+  for seed in 0..world_count {
+    world = if with_kits {
+      World.of_ties(seed).with_separate_parts(seed)
+    } else {
+      World.of_ties(seed)
+    }
+
+    judge(world, world.plan())
+  }
+}
+
 test "with one-for-one rules, a need is only short if nothing that it could use is left" {
   for seed in 0..world_count {
     world = World(seed).one_for_one()
@@ -74,6 +88,25 @@ fn judge(world: World, plan: Plan) {
     judge_chain(world, line)
     for step in line.chain { judge_tie(world, plan, step) }
   }
+
+  for shortage in plan.shortages { judge_shortage(world, plan, world.needs[shortage.need]) }
+}
+
+// Neither the item itself is left over, nor a whole kit that an untied rule could use for it.
+fn judge_shortage(world: World, plan: Plan, need: Need) {
+  expect (plan.leftover.get(need.item) else 0) == 0
+  for rule in world.rules.filter(rule => rule.tie is none and is_allowed(world, need, rule)) {
+    if rule.from.item == need.item {
+      expect not rule.to.all(part => is_left(plan, rule, rule.from, part))
+    } else if rule.two_way and rule.to[0].item == need.item {
+      expect not is_left(plan, rule, rule.to[0], rule.from)
+    }
+  }
+}
+
+// Whether enough of a part is left to replace one more of `from`.
+fn is_left(plan: Plan, rule: Rule, from: Amount, part: Amount) -> Bool {
+  due_for(rule, from, part, 1) is some(due) and due <= (plan.leftover.get(part.item) else 0)
 }
 
 fn judge_stock(world: World, plan: Plan) {

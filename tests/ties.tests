@@ -3,6 +3,11 @@ import ./shorthand { needs_of, revised, rule, stock_of, summary }
 
 fn tied(text: Str, tie: Str = "pair") -> Rule { Rule { ..rule(text), tie } }
 
+fn shortages(rules: [Rule], needs: Str, stock: Str) -> Text {
+  plan = standin.plan(Rulebook(rules), needs_of(needs), [], stock_of(stock))
+  plan.shortages.map(shortage => "{shortage.quantity} {shortage.item}").join(", ")
+}
+
 const pair: List<Rule> = [tied("a > x"), tied("b > y")]
 
 test "a tie replaces all of its items, even those in stock" {
@@ -77,6 +82,11 @@ test "a tie that failed has its turn again further down the list, if stock has b
   expect revised(ties + [rule("a > z"), rule("b > z")], "a, c, b, x", "v, w, x, y, 2 z") == made
 }
 
+test "a tie that failed can use a stand-in that another tie's need no longer holds" {
+  rules = [rule("c > x")] + pair + [tied("c > v", "other"), tied("d > w", "other"), rule("e > x")]
+  expect shortages(rules, "c, a, d, b, e", "v, w, x, y") == "1 e"
+}
+
 test "freed stock is handed up the list through any number of ties" {
   // Each tie needs the item that the next one frees, so only the last can be made at first.
   count = each(1..=8)
@@ -90,6 +100,31 @@ test "freed stock is handed up the list through any number of ties" {
   }
 
   expect standin.plan(Rulebook(rules), needs, [], stock).shortages.is_empty()
+}
+
+// The first tie frees d, which j takes in place of b. The second frees b, and j then gives up d.
+const trade: List<Rule> = [
+  tied("p > new", "first"),
+  tied("d > new", "first"),
+  tied("q > new", "second"),
+  tied("b > new", "second"),
+  rule("j > b, z"),
+  rule("b > d"),
+]
+
+test "a stand-in that a kit gives up for freed stock can serve an earlier need, or its tie" {
+  stock = "b, d, y, z, 9 new"
+  expect shortages(trade + [rule("i > d")], "i, p, 2 j, q, b, d", stock) == "1 j"
+  expect shortages(trade + [tied("i > d"), tied("k > y")], "i, k, p, 2 j, q, b, d", stock) == "1 j"
+}
+
+test "two needs don't go on trading stand-ins a unit at a time" {
+  // j is left with d and would rather have b, and k the other way round. One b is spare.
+  many = 1 << 50
+  rules = trade + [rule("k > d, y"), rule("d > b")]
+  needs = "p, {many + 1} j, q, {many + 1} k, {many + 1} b, {many} d"
+  stock = "{many + 1} b, {many} d, {many} y, {many} z, {many * 4} new"
+  expect shortages(rules, needs, stock) == "1 j, 1 k"
 }
 
 test "a tied rule can start a chain, but not continue one" {
