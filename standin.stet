@@ -2,6 +2,7 @@
 
 pub module
 
+import ./core/cover { accounts_for }
 import ./core/job { Job }
 import ./core/plan as plans { used }
 import ./core/planner
@@ -34,6 +35,9 @@ pub fn plan(book: Rulebook, needs: [Need], context: [Text], stock: Map<Text, Qua
   // No chain goes backward through a one-way rule, chains a final one, or ignores a context or a
   // ratio.
   claim every line in result.lines { line.obeys(book, needs, context) }
+
+  // Every need is covered, at the full ratio and with whole kits, or else reported short.
+  claim accounts_for(result, book, needs)
 
   // Replacements tied together are made completely or left alone.
   claim keeps_ties(result, book, needs)

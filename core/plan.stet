@@ -1,5 +1,6 @@
 // What the caller asks for, and the revised list that answers it.
 
+import ./cover { accounts_for, add_kit, add_part, are_parts, cover, lines_of, short_of }
 import ./rule { Amount, Positive, Quantity }
 import ./rulebook { Link, Rulebook }
 import ./supply { Shelf, Supply, held }
@@ -61,9 +62,12 @@ pub fn write_up(
   take shelf: Shelf,
 ) -> Plan {
   proved require supplies.size == needs.size and every at, supply in supplies {
-    supply.item == needs[at].item and supply.is_sound(book, context + needs[at].context)
+    supply.item == needs[at].item
+      and supply.is_sound(book, context + needs[at].context)
+      and supply.total() <= needs[at].quantity
   }
 
+  claim accounts_for(result, book, needs)
   claim every item: Text { used(result.lines, item) == held(supplies, item) }
   claim is_written_from(result, book, needs, supplies)
   claim identical(result.leftover, old shelf.items)
@@ -71,6 +75,20 @@ pub fn write_up(
 
   var lines = List<Line>(), shortages = List<Shortage>(), chain = List<Step>()
   for need, supply in supplies {
+    invariant chain.size == 0
+    invariant every line in lines { line.need < need }
+    invariant every shortage in shortages {
+      shortage.need < need and shortage.item == needs[shortage.need].item
+    }
+
+    invariant every done in 0..need {
+      cover(lines_of(lines, done), book, 0, needs[done].item, supplies[done].total())
+    }
+
+    invariant every done in 0..need {
+      short_of(shortages, done) == needs[done].quantity - supplies[done].total()
+    }
+
     lines.append(
       lines_for(book, proof_only(context + needs[need].context), need, supply, edit chain)
     )
@@ -97,6 +115,8 @@ fn lines_for(
   proved require leads(chain, start, supply.item)
     and is_lawful(chain, book, context, supply.swaps.size > 0)
   claim chain == old chain
+  claim cover(result, book, chain.size, supply.item, supply.total())
+  claim every line in result { chain.is_prefix_of(line.chain) }
   claim every line in result {
     if chain.size == 0 { is_from(line, supply, book) } else { line.chain.first() == chain[0] }
   }
@@ -112,6 +132,14 @@ fn lines_for(
   }
 
   for at, swap in supply.swaps {
+    invariant cover(
+      lines,
+      book,
+      chain.size,
+      supply.item,
+      supply.from_stock + supply.swaps[..at].sum(done => done.replaced),
+    )
+    invariant every line in lines { chain.is_prefix_of(line.chain) }
     invariant every line in lines {
       if chain.size == 0 { is_from(line, supply, book) } else { line.chain.first() == chain[0] }
     }
@@ -128,6 +156,9 @@ fn lines_for(
     link = book.link(swap.link)
     spec before = lines
     for next, part in swap.parts {
+      invariant before.is_prefix_of(lines)
+      invariant are_parts(lines[before.size..], book, chain.size, link, next, swap.replaced)
+      invariant every line in lines { chain.is_prefix_of(line.chain) }
       invariant every line in lines {
         if chain.size == 0 { is_from(line, supply, book) } else { line.chain.first() == chain[0] }
       }
@@ -149,9 +180,25 @@ fn lines_for(
       })
 
       prove chain[chain.size - 1].applies(link)
-      lines.append(lines_for(book, context, need, part, edit chain))
+      spec kit = lines[before.size..]
+      more = lines_for(book, context, need, part, edit chain)
       _ = chain.pop()
+      proof add_part(kit, more, book, chain.size, link, next, swap.replaced)
+      spec whole = kit + more
+      lines.append(more)
+      prove identical(lines[before.size..], whole)
     }
+
+    proof add_kit(
+      before,
+      lines[before.size..],
+      book,
+      chain.size,
+      link,
+      supply.from_stock + supply.swaps[..at].sum(done => done.replaced),
+      swap.replaced,
+    )
+    prove identical(before + lines[before.size..], lines)
   }
 
   lines

@@ -1,5 +1,6 @@
 // Decides which need gets stock first, which of its rules is tried first, and when a tie is made.
 
+import ./cover { accounts_for }
 import ./job { Job, Member }
 import ./plan { Plan, used, write_up }
 import ./rule { Quantity }
@@ -22,6 +23,7 @@ type Planner {
 }
 
 pub fn make_plan(job: Job, stock: Map<Text, Quantity>) -> Plan {
+  claim accounts_for(result, job.book, job.needs)
   claim keeps_ties(result, job.book, job.needs)
   claim every line in result.lines { line.obeys(job.book, job.needs, job.context) }
   claim every item: Text {

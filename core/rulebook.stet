@@ -46,6 +46,8 @@ pub type Rulebook {
     }
   }
   claim every _, ids in @by_tie { have_different_items(@links, ids) }
+  // Nothing is ever replaced with nothing.
+  claim every link in @links { link.rule.to.size > 0 }
 
 // Rules of equal rank are tried in the order that they're given.
 pub fn Rulebook.new(rules: [Rule]) -> Rulebook fails BadRule {
