@@ -1,5 +1,6 @@
 // What it means to keep a tie. These definitions are only used by claims.
 
+import ./cover { accounts_for, cover, lines_of, short_of }
 import ./plan { Line, Need, Plan }
 import ./rulebook { Link, Rulebook, Tie }
 import ./supply { Supply }
@@ -20,15 +21,17 @@ pub spec fn makes(plan: Plan, tie: Tie, book: Rulebook, needs: [Need]) -> Bool {
   every link in book.links {
     if link.is_in(tie) {
       (any need in needs { need.asks_for(link.rule.from.item) }) and every at, need in needs {
-        if need.asks_for(link.rule.from.item) { is_covered_by(plan, at, link) }
+        if need.asks_for(link.rule.from.item) { is_covered_by(plan, book, at, need, link) }
       }
     }
   }
 }
 
-pub spec fn is_covered_by(plan: Plan, need: Int, link: Link) -> Bool {
-  (every shortage in plan.shortages { shortage.need != need })
-    and every line in plan.lines { line.need != need or starts_with(line, link) }
+// The need at this position has lines for its whole quantity, and they all start with the link.
+pub spec fn is_covered_by(plan: Plan, book: Rulebook, at: Int, need: Need, link: Link) -> Bool {
+  cover(lines_of(plan.lines, at), book, 0, need.item, need.quantity)
+    and (every shortage in plan.shortages { shortage.need != at })
+    and every line in plan.lines { line.need != at or starts_with(line, link) }
 }
 
 pub spec fn starts_with(line: Line, link: Link) -> Bool {
@@ -78,10 +81,14 @@ pub spec fn is_written_from(plan: Plan, book: Rulebook, needs: [Need], supplies:
 }
 
 pub proof fn writing_keeps_ties(plan: Plan, book: Rulebook, needs: [Need], supplies: [Supply]) {
-  require is_written_from(plan, book, needs, supplies)
+  require is_written_from(plan, book, needs, supplies), accounts_for(plan, book, needs)
   require every tie: Tie {
     if is_begun(tie, book, supplies) { is_made(tie, book, needs, supplies) }
   }
 
   claim keeps_ties(plan, book, needs)
+
+  prove every at, need in needs {
+    if supplies[at].total() == need.quantity { short_of(plan.shortages, at) == 0 }
+  }
 }
