@@ -8,6 +8,7 @@ import ./core/plan as plans { used }
 import ./core/planner
 import ./core/rule
 import ./core/rulebook
+import ./core/shares { gives_shares }
 import ./core/ties { keeps_ties }
 
 pub type Quantity = rule.Quantity
@@ -38,6 +39,9 @@ pub fn plan(book: Rulebook, needs: [Need], context: [Text], stock: Map<Text, Qua
 
   // Every need is covered, at the full ratio and with whole kits, or else reported short.
   claim accounts_for(result, book, needs)
+
+  // Each need gets as much of its own item as earlier needs for it leave, unless a tie replaces it.
+  claim gives_shares(result, book, needs, stock)
 
   // Replacements tied together are made completely or left alone.
   claim keeps_ties(result, book, needs)

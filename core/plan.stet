@@ -3,6 +3,7 @@
 import ./cover { accounts_for, add_kit, add_part, are_parts, cover, lines_of, short_of }
 import ./rule { Amount, Positive, Quantity }
 import ./rulebook { Link, Rulebook }
+import ./shares { unreplaced }
 import ./supply { Shelf, Supply, held }
 import ./ties { is_from, is_written_from }
 
@@ -68,6 +69,7 @@ pub fn write_up(
   }
 
   claim accounts_for(result, book, needs)
+  claim every at, supply in supplies { unreplaced(result.lines, at) == supply.from_stock }
   claim every item: Text { used(result.lines, item) == held(supplies, item) }
   claim is_written_from(result, book, needs, supplies)
   claim identical(result.leftover, old shelf.items)
@@ -76,6 +78,7 @@ pub fn write_up(
   var lines = List<Line>(), shortages = List<Shortage>(), chain = List<Step>()
   for need, supply in supplies {
     invariant chain.size == 0
+    invariant every done in 0..need { unreplaced(lines, done) == supplies[done].from_stock }
     invariant every line in lines { line.need < need }
     invariant every shortage in shortages {
       shortage.need < need and shortage.item == needs[shortage.need].item
@@ -115,6 +118,7 @@ fn lines_for(
   proved require leads(chain, start, supply.item)
     and is_lawful(chain, book, context, supply.swaps.size > 0)
   claim chain == old chain
+  claim unreplaced(result, need) == if chain.size == 0 { supply.from_stock } else { 0 }
   claim cover(result, book, chain.size, supply.item, supply.total())
   claim every line in result { chain.is_prefix_of(line.chain) }
   claim every line in result {
@@ -132,6 +136,7 @@ fn lines_for(
   }
 
   for at, swap in supply.swaps {
+    invariant unreplaced(lines, need) == if chain.size == 0 { supply.from_stock } else { 0 }
     invariant cover(
       lines,
       book,
@@ -156,6 +161,7 @@ fn lines_for(
     link = book.link(swap.link)
     spec before = lines
     for next, part in swap.parts {
+      invariant unreplaced(lines, need) == unreplaced(before, need)
       invariant before.is_prefix_of(lines)
       invariant are_parts(lines[before.size..], book, chain.size, link, next, swap.replaced)
       invariant every line in lines { chain.is_prefix_of(line.chain) }

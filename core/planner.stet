@@ -6,6 +6,7 @@ import ./plan { Plan, used, write_up }
 import ./rule { Quantity }
 import ./rulebook { LinkId, Tie }
 import ./search { Reach }
+import ./shares { gives_shares, is_tied, keeps_shares, share, unclaimed, writing_gives_shares }
 import ./supply { Shelf, Supply, held }
 import ./ties { is_begun, is_made, keeps_ties, writing_keeps_ties }
 
@@ -24,6 +25,7 @@ type Planner {
 
 pub fn make_plan(job: Job, stock: Map<Text, Quantity>) -> Plan {
   claim accounts_for(result, job.book, job.needs)
+  claim gives_shares(result, job.book, job.needs, stock)
   claim keeps_ties(result, job.book, job.needs)
   claim every line in result.lines { line.obeys(job.book, job.needs, job.context) }
   claim every item: Text {
@@ -34,6 +36,12 @@ pub fn make_plan(job: Job, stock: Map<Text, Quantity>) -> Plan {
 
   // This comes first, so that nothing is used as a stand-in while it's needed as itself.
   for at, need in job.needs {
+    invariant every item: Text { shelf.left(item) == unclaimed(job.needs[..at], item, stock) }
+    invariant every i, supply in supplies {
+      supply.swaps.size == 0
+        and supply.from_stock == if i < at { share(job.needs, i, stock) } else { 0 }
+    }
+
     invariant supplies.size == job.needs.size
       and every i, supply in supplies { job.fits(i, supply) }
     invariant every item: Text {
@@ -43,9 +51,12 @@ pub fn make_plan(job: Job, stock: Map<Text, Quantity>) -> Plan {
     shelf.draw(edit supplies[at], need.quantity)
   }
 
+  spec shares = supplies
+
   // A tie gives back the items that it replaces, so the needs that are still short get another try.
   var planner = Planner { shelf, supplies }, follows_tie = false
   loop {
+    invariant keeps_shares(shares, planner.supplies, job.book, job.needs)
     invariant planner.is_sound(job)
       and every item: Text { planner.stock(item) == (stock.get(item) else 0) }
 
@@ -62,6 +73,7 @@ pub fn make_plan(job: Job, stock: Map<Text, Quantity>) -> Plan {
   spec chosen = planner.supplies
   plan = write_up(job.book, job.needs, job.context, planner.supplies, take planner.shelf)
   proof writing_keeps_ties(plan, job.book, job.needs, chosen)
+  proof writing_gives_shares(plan, job.book, job.needs, stock, chosen)
   plan
 }
 
@@ -69,11 +81,13 @@ pub fn make_plan(job: Job, stock: Map<Text, Quantity>) -> Plan {
 fn Planner.run_pass(edit self, job: Job) -> Bool {
   proved require @is_sound(job)
   claim @is_sound(job) and every item: Text { @stock(item) == (old self).stock(item) }
+  claim keeps_shares(old @supplies, @supplies, job.book, job.needs)
 
   @forget_tries()
   var gave_back = false
   for at, need in job.needs {
     invariant @is_sound(job) and every item: Text { @stock(item) == (old self).stock(item) }
+    invariant keeps_shares(old @supplies, @supplies, job.book, job.needs)
 
     if @supplies[at].covered() == need.quantity { continue }
     before = @supplies[at].stand_ins()
@@ -89,13 +103,17 @@ fn Planner.run_pass(edit self, job: Job) -> Bool {
 fn Planner.substitute(edit self, job: Job, need: Size) {
   proved require @is_sound(job)
   claim @is_sound(job) and every item: Text { @stock(item) == (old self).stock(item) }
+  claim keeps_shares(old @supplies, @supplies, job.book, job.needs)
 
   quantity = job.needs[need].quantity
   var search = job.search_for(need)
   for reach in Reach.all {
     invariant @is_sound(job) and every item: Text { @stock(item) == (old self).stock(item) }
+    invariant keeps_shares(old @supplies, @supplies, job.book, job.needs)
 
     for id in job.book.links_from(job.needs[need].item) {
+      invariant keeps_shares(old @supplies, @supplies, job.book, job.needs)
+
       if @supplies[need].covered() == quantity { return }
       if job.book.link(id).tie() is some(tie) {
         @try_tie(job, tie, reach)
@@ -114,6 +132,7 @@ fn Planner.substitute(edit self, job: Job, need: Size) {
 fn Planner.try_tie(edit self, job: Job, tie: Tie, reach: Reach) {
   proved require @is_sound(job)
   claim @is_sound(job) and every item: Text { @stock(item) == (old self).stock(item) }
+  claim keeps_shares(old @supplies, @supplies, job.book, job.needs)
 
   if @tried.has((tie, reach)) { return }
   @tried.add((tie, reach))
@@ -228,6 +247,8 @@ proof fn adopting_keeps_ties(
   }
 
   claim after.is_sound(job)
+  claim keeps_shares(before.supplies, after.supplies, job.book, job.needs)
 
+  prove every at, member in members { is_tied(drawn[at], job.book, job.needs[member.need]) }
   prove after.protects(job, tie)
 }
