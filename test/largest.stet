@@ -1,0 +1,40 @@
+// Runs the largest inputs that README.md promises through a built program, with its real stack.
+
+import standin { Amount, Need, Quantity, Rule, Rulebook }
+
+fn one_for_one(from: Str, to: Str) -> Rule {
+  Rule { name: "{from}>{to}", from: Amount(from), to: [Amount(to)] }
+}
+
+fn follow_long_chain() {
+  book = Rulebook(List.filled_by(100_000, i => one_for_one("p{i}", "p{i + 1}")))
+  stock: Map<Text, Quantity> = Map.of_pairs([("p100000", 3)])
+  plan = standin.plan(book, [Need("p0", 5)], [], stock)
+  if plan.lines.map(line => (line.quantity, line.chain.size)) != [(3, 100_000)] {
+    panic("the chain wasn't followed to its end")
+  }
+}
+
+// Each family of ten items has 20 in stock, all of one item, which its needs have to share.
+fn serve_many_families() {
+  var rules = List<Rule>(), stock = Map<Text, Quantity>()
+  for family in 0..3_000 {
+    stock["{family}.0"] = 20
+    for i in 0..10 {
+      for j in 0..10 {
+        if i != j { rules.push(one_for_one("{family}.{i}", "{family}.{j}")) }
+      }
+    }
+  }
+
+  needs = List.filled_by(50_000, at => Need("{at % 3_000}.{at / 3_000 % 10}", 2))
+  plan = standin.plan(Rulebook(rules), needs, [], stock)
+  if plan.lines.size != 30_000 or plan.shortages.size != 20_000 {
+    panic("each family should have served ten needs")
+  }
+}
+
+fn main() {
+  follow_long_chain()
+  serve_many_families()
+}
