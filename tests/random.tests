@@ -39,6 +39,13 @@ test "plans keep the rules where ties free stock for each other" {
   }
 }
 
+// `stet test --for 5m` gives this one new seeds, to look beyond the fixed ones.
+test "the plans for any seed keep the rules" (seed: Size) {
+  for world in [World(seed), World.of_ties(seed).with_separate_parts(seed)] {
+    judge(world, world.plan())
+  }
+}
+
 test "with one-for-one rules, a need is only short if nothing that it could use is left" {
   for seed in 0..world_count {
     world = World(seed).one_for_one()
