@@ -99,8 +99,6 @@ internal proof fn add_kit(
   claim cover(lines + kit, book, depth, link.rule.from.item, quantity + replaced)
 
   all = lines + kit
-  prove kit.size > 0
-  prove goes_through(kit[kit.size - 1], depth, link, link.rule.to[link.rule.to.size - 1], replaced)
   prove identical(all[..lines.size], lines) and identical(all[lines.size..], kit)
 }
 
@@ -129,6 +127,5 @@ internal proof fn add_part(
   claim are_parts(kit + more, book, depth, link, count + 1, replaced)
 
   all = kit + more
-  prove more.size > 0
   prove identical(all[..kit.size], kit) and identical(all[kit.size..], more)
 }

@@ -77,7 +77,6 @@ pub fn write_up(
 
   var lines = List<Line>(), shortages = List<Shortage>(), chain = List<Step>()
   for need, supply in supplies {
-    invariant chain.size == 0
     invariant every done in 0..need { unreplaced(lines, done) == supplies[done].from_stock }
     invariant every line in lines { line.need < need }
     invariant every shortage in shortages {
@@ -162,18 +161,8 @@ fn lines_for(
     spec before = lines
     for next, part in swap.parts {
       invariant unreplaced(lines, need) == unreplaced(before, need)
-      invariant before.is_prefix_of(lines)
       invariant are_parts(lines[before.size..], book, chain.size, link, next, swap.replaced)
-      invariant every line in lines { chain.is_prefix_of(line.chain) }
-      invariant every line in lines {
-        if chain.size == 0 { is_from(line, supply, book) } else { line.chain.first() == chain[0] }
-      }
-
       invariant chain == old chain
-      invariant every line in lines {
-        line.need == need and line.is_reached_from(start, book, context)
-      }
-
       invariant every item: Text {
         used(lines, item) == used(before, item) + held(swap.parts[..next], item)
       }
@@ -190,21 +179,12 @@ fn lines_for(
       more = lines_for(book, context, need, part, edit chain)
       _ = chain.pop()
       proof add_part(kit, more, book, chain.size, link, next, swap.replaced)
-      spec whole = kit + more
       lines.append(more)
-      prove identical(lines[before.size..], whole)
     }
 
-    proof add_kit(
-      before,
-      lines[before.size..],
-      book,
-      chain.size,
-      link,
-      supply.from_stock + supply.swaps[..at].sum(done => done.replaced),
-      swap.replaced,
-    )
-    prove identical(before + lines[before.size..], lines)
+    // The parts' lines now make a whole kit, so they cover what the swap replaces.
+    spec covered = supply.from_stock + supply.swaps[..at].sum(done => done.replaced)
+    proof add_kit(before, lines[before.size..], book, chain.size, link, covered, swap.replaced)
   }
 
   lines

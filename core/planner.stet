@@ -86,9 +86,6 @@ fn Planner.run_pass(edit self, job: Job) -> Bool {
   @forget_tries()
   var gave_back = false
   for at, need in job.needs {
-    invariant @is_sound(job) and every item: Text { @stock(item) == (old self).stock(item) }
-    invariant keeps_shares(old @supplies, @supplies, job.book, job.needs)
-
     if @supplies[at].covered() == need.quantity { continue }
     before = @supplies[at].stand_ins()
     @substitute(job, at)
@@ -109,11 +106,8 @@ fn Planner.substitute(edit self, job: Job, need: Size) {
   var search = job.search_for(need)
   for reach in Reach.all {
     invariant @is_sound(job) and every item: Text { @stock(item) == (old self).stock(item) }
-    invariant keeps_shares(old @supplies, @supplies, job.book, job.needs)
 
     for id in job.book.links_from(job.needs[need].item) {
-      invariant keeps_shares(old @supplies, @supplies, job.book, job.needs)
-
       if @supplies[need].covered() == quantity { return }
       if job.book.link(id).tie() is some(tie) {
         @try_tie(job, tie, reach)
@@ -249,6 +243,5 @@ proof fn adopting_keeps_ties(
   claim after.is_sound(job)
   claim keeps_shares(before.supplies, after.supplies, job.book, job.needs)
 
-  prove every at, member in members { is_tied(drawn[at], job.book, job.needs[member.need]) }
   prove after.protects(job, tie)
 }
