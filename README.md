@@ -80,7 +80,8 @@ help a later one, so list the important needs first.
 
 Time depends on how many rules a short need can reach. With 270,000 rules in families of ten items,
 50,000 needs took about 2 seconds. With 3,000 random rules and kits all looping into each other, 500
-needs took about 7.
+needs took about 7. With ties added, both took two or three times as long, since the needs that are
+still short are searched again after one is made.
 
 ## What's proved
 
@@ -88,13 +89,31 @@ For any rules, needs, context and stock, in every plan that's returned:
 - A one-way substitution is never used backward.
 - A final substitution is never chained, and nothing follows a last one.
 - Replacements tied together are made completely or left alone. If one is made, every need for any
-  of the tie's items has no shortage, and no line that doesn't start with the tie's rule.
+  of the tie's items has lines for its whole quantity, all starting with the tie's rule, and no
+  shortage.
 - The revised list never uses more of anything than is in stock, and `leftover` is exactly the rest.
 - Each chain leads from the needed item to the line's item. Each step is one of your rules, is
   allowed in that need's context, and states the quantity that the rule's ratio calls for.
+- Each need's lines and shortage add up to exactly its quantity. Wherever a rule is used, at any
+  depth, every part of its kit is there in full, as itself or as its own stand-ins.
+- Each need gets as much of its own item as the earlier needs for that item leave, unless a tie
+  replaces it.
 
-These are only tested, on examples and on 20,000 random problems: that the lines and shortages add
-up to each need, that every part of a kit is listed in full, and that a one-for-one stand-in is
-never overlooked. The order of preference is tested on examples. That planning always finishes
-without a panic is only tested too. The search is recursive, so a chain of 100,000 steps works, but
-one of a million overflows the stack.
+The proofs stop there. They don't say which stand-in is chosen, or that one is found at all. They
+cover the `Plan` and not how a line prints, and say nothing of a call that doesn't return.
+
+## What's only tested
+
+- **The order of preference,** including when a tie has its turn. It has examples, and 80,000 random
+  problems are compared with a slow, plain planner. The plans are the same in all but four, where a
+  kit's parts compete for stock. [NOTES.md](NOTES.md) has those limits of the search.
+- **That a stand-in isn't overlooked.** On random problems, some with quantities up to the largest
+  Int, no need is short while an untied rule's whole kit for it is left over. With one-for-one
+  rules, the same is tested for chains.
+- **That a chain never comes back to an item,** and that lines are in the order of the needs.
+- **That `Rulebook` accepts rules that make sense,** and names the right fault in the others.
+- **That planning finishes, without a panic.** The search is recursive, so a chain of 100,000 steps
+  works, but one of a million overflows the stack.
+
+Indexes and arithmetic that the compiler can't prove safe are checked at run time, and would panic.
+None of the rules above rests on such a check.
