@@ -115,5 +115,6 @@ cover the `Plan` and not how a line prints, and say nothing of a call that doesn
 - **That planning finishes, without a panic.** The search is recursive, so a chain of 100,000 steps
   works, but one of a million overflows the stack.
 
-Indexes and arithmetic that the compiler can't prove safe are checked at run time, and would panic.
-None of the rules above rests on such a check.
+Some indexes, sums and ranges are checked at run time, such as that no stock falls below zero when a
+failed tie is undone. The proofs rely on those checks, so a bug there would panic, and not return a
+wrong plan.
