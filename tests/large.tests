@@ -15,6 +15,21 @@ test "scraps in a family of parts don't make the search try every path" {
   expect revised(rules, "9 p0", scraps.join(", ")) == "short 9 p0"
 }
 
+test "a kit with a scarce part at every step doesn't double the search at every step" {
+  var rules = List<Rule>(), stock = List<Text>()
+  for i in 0..40 {
+    rules.append([
+      Rule { ..rule("p{i} > p{i + 1}, z{i}"), name: "kit{i}" },
+      rule("p{i} > p{i + 1}"),
+    ])
+    stock.push("{i + 1} z{i}")
+  }
+
+  plan =
+    standin.plan(Rulebook(rules), needs_of("1000 p0"), [], stock_of("500 p40, {stock.join(", ")}"))
+  expect plan.shortages.map(shortage => shortage.quantity) == [500]
+}
+
 test "a chain may be thousands of steps long" {
   book = Rulebook(List.filled_by(5_000, i => rule("p{i} > p{i + 1}")))
   plan = standin.plan(book, [Need("p0", 5)], [], stock_of("3 p5000"))
