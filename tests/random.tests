@@ -39,6 +39,16 @@ test "plans keep the rules where ties free stock for each other" {
   }
 }
 
+// There are far too many paths to try them all, so a search that does will run out of time.
+test "planning through many layers of kits ends, and reaches all of the stock" {
+  for seed in 0..10 {
+    world = World.of_layers(seed, depth: 60)
+    plan = world.plan()
+    judge(world, plan)
+    expect plan.leftover.get("p60") == 0
+  }
+}
+
 // `stet test --for 5m` gives this one new seeds, to look beyond the fixed ones.
 test "the plans for any seed keep the rules" (seed: Size) {
   for world in [World(seed), World.of_ties(seed).with_separate_parts(seed)] {

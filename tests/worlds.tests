@@ -67,6 +67,32 @@ pub fn World.of_ties(seed: Size) -> World {
   World { rules, needs, context: [], stock }
 }
 
+// Rules lead down from one need through many layers of items, some by kits with a scarce part.
+// Each layer also has a plain rule, so all of the stock in the last one can be reached.
+pub fn World.of_layers(seed: Size, depth: Size) -> World {
+  var rng = random.new(u64(seed)), rules = List<Rule>()
+  var stock: Map<Text, Quantity> = Map.of_pairs([("p{depth}", 500)])
+  for layer in 0..depth {
+    from = Amount("p{layer}")
+    for at in 0..1 + rng.below(2) {
+      name = "kit{layer}.{at}"
+      var to: List<Amount> = [Amount("p{min(layer + 1 + rng.below(2), depth)}")]
+      to.insert(min(rng.below(4), 1), Amount("for-{name}"))
+      stock["for-{name}"] = layer + rng.below(3)
+      rules.push(Rule { name, from, to, rank: rng.below(2) })
+    }
+
+    rules.push(Rule {
+      name: "plain{layer}",
+      from,
+      to: [Amount("p{layer + 1}")],
+      rank: rng.below(3),
+    })
+  }
+
+  World { rules, needs: [Need("p0", 1_000)], context: [], stock }
+}
+
 pub fn World.one_for_one(take self) -> World {
   for edit rule in @rules {
     rule.from.quantity = 1
