@@ -2,6 +2,7 @@
 
 import ./rule { Quantity, less_takes_less }
 import ./rulebook { LinkId, Rulebook }
+import ./spent { Spent }
 import ./supply { Shelf, Supply, Swap, empty_swap_holds_nothing, only_moved }
 
 // Whether a rule's parts have to be in stock, or may be replaced in turn. An item's rules are all
@@ -13,9 +14,7 @@ pub type Search {
   pub readonly context: List<Text>,
   // The items that the current chain is replacing, which it may not come back to.
   path: Set<Text> = Set(),
-  // The links whose chains have run out. Skipping them keeps the search from walking every path
-  // through a family of parts that all replace each other.
-  spent: Set<LinkId> = Set(),
+  spent: Spent = Spent(),
   // Whether an item that had run out has been given back, so that a spent link might work now.
   has_restocked: Bool = false,
   // The links whose parts have been looked for in stock. They're only noted if this is set.
@@ -79,7 +78,7 @@ fn Search.retry(
 }
 
 fn Search.forget_spent(edit self) {
-  @spent = Set()
+  @spent = Spent()
   @has_restocked = false
 }
 
@@ -100,7 +99,7 @@ fn Search.attempt(
   claim supply.total() <= max(target, (old supply).total())
 
   rule = @book.link(id).rule
-  if reach is :chained and (@spent.has(id) or not rule.chaining.may_be_followed) { return }
+  if reach is :chained and (@spent.should_skip(id) or not rule.chaining.may_be_followed) { return }
   if not rule.suits(@context) or rule.to.any(part => @path.has(part.item)) { return }
   missing = target - supply.covered()
   if missing <= 0 { return }
@@ -264,7 +263,7 @@ fn Search.trim_stand_ins(
     }
 
     @trim_swap(edit shelf, edit swap, swap.replaced - cut)
-    _ = @spent.swap_remove(swap.link)
+    @spent.reopen(swap.link)
     excess -= cut
     proof empty_swap_holds_nothing(swap, @book, @context)
     if swap.replaced == 0 { _ = supply.swaps.remove(at) }
