@@ -76,6 +76,25 @@ test "a chain that an incomplete kit gave up keeps its rank, deep in another cha
       + "1 v for 1 w [w>v] for 1 a [a>w] for 1 top [top>a]"
 }
 
+test "a chain that looped back for one part of a kit can serve another part" {
+  texts = ["a > p, q", "p > x", "x > w", "w > p", "p > y", "y > s", "q > x"]
+  expect revised(texts.map(text => rule(text)), "a", "999 s")
+    == "1 s for 1 y [y>s] for 1 p [p>y] for 1 a [a>p]; "
+      + "1 s for 1 y [y>s] for 1 p [p>y] for 1 w [w>p] for 1 x [x>w] for 1 q [q>x] for 1 a [a>p]"
+}
+
+test "a chain that ran out while an incomplete kit held its stock serves the next rule" {
+  texts = ["top > a", "a > b, c", "a > c", "b > s", "c > m", "m > s"]
+  expect revised(texts.map(text => rule(text)), "top", "s")
+    == "1 s for 1 m [m>s] for 1 c [c>m] for 1 a [a>c] for 1 top [top>a]"
+}
+
+test "a chain that failed for a large quantity can serve a smaller one" {
+  texts = ["a > 5 k", "a > j", "j > k", "k > m", "m > b, c", "b > d", "c > d", "top > a"]
+  plan = standin.plan(Rulebook(texts.map(text => rule(text))), needs_of("top"), [], stock_of("2 d"))
+  expect plan.lines.map(line => (line.quantity, line.item)) == [(1, "d"), (1, "d")]
+}
+
 test "a family of parts that all replace each other doesn't take forever" {
   var rules = List<Rule>()
   for i in 0..25 {
