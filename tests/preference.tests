@@ -1,5 +1,6 @@
 // Which stand-in is chosen, and which need gets it.
 
+import standin { Need }
 import ./model { model_plan }
 import ./worlds { World }
 
@@ -26,6 +27,34 @@ test "where ties free stock for each other, the plan is the model's" {
   for seed in 0..world_count {
     world = World.of_ties(seed).one_for_one()
     expect world.plan() == model_plan(world)
+  }
+}
+
+test "through long chains, loops and kits, the plan for single units is the model's" {
+  set_time_limit(120s)
+  for seed in 0..world_count {
+    world = World.of_chains(seed, most: 1)
+    expect world.plan() == model_plan(world)
+  }
+}
+
+test "through long chains, loops and kits, the plan is the model's if stock can't run out" {
+  set_time_limit(120s)
+  for seed in 0..world_count {
+    world = World.of_chains(seed, most: 2).with_plenty()
+    expect world.plan() == model_plan(world)
+  }
+}
+
+test "through long chains, loops and kits, the model finds nothing in what a short need left" {
+  set_time_limit(120s)
+  for seed in 0..world_count {
+    world = World.of_chains(seed, most: 2)
+    plan = world.plan()
+    for shortage in plan.shortages {
+      rest = World { ..world, needs: [Need(shortage.item, 1)], stock: plan.leftover }
+      expect model_plan(rest).lines.is_empty()
+    }
   }
 }
 

@@ -1,7 +1,7 @@
 // Makes random planning problems, with so few items that their rules overlap and loop.
 
 import random
-import standin { Amount, Chaining, Need, Plan, Quantity, Rule, Rulebook }
+import standin { Amount, Chaining, Need, Plan, Positive, Quantity, Rule, Rulebook }
 
 pub data World {
   rules: List<Rule>,
@@ -67,6 +67,21 @@ pub fn World.of_ties(seed: Size) -> World {
   World { rules, needs, context: [], stock }
 }
 
+// Every rule may be chained, and only two items are in stock, so the one need has to go through
+// long chains, loops and kits. No quantity in a rule or the need is more than `most`.
+pub fn World.of_chains(seed: Size, most: Positive) -> World {
+  var rng = random.new(u64(seed)), rules = List<Rule>(), stock = Map<Text, Quantity>()
+  var items: List<Text> = ["a", "b", "c", "d", "e", "f", "g", "h"]
+  for at in 0..16 {
+    rng.shuffle(edit items)
+    amounts = items.map(item => Amount(item, 1 + rng.below(most)))
+    rules.push(Rule { name: "r{at}", from: amounts[0], to: amounts[1..=[1, 1, 2][rng.below(3)]] })
+  }
+
+  for item in ["g", "h"] { stock[item] = rng.below(3 * most) }
+  World { rules, needs: [Need("a", 1 + rng.below(most))], context: [], stock }
+}
+
 // Rules lead down from one need through many layers of items, some by kits with a scarce part.
 // Each layer also has a plain rule, so all of the stock in the last one can be reached.
 pub fn World.of_layers(seed: Size, depth: Size) -> World {
@@ -91,6 +106,15 @@ pub fn World.of_layers(seed: Size, depth: Size) -> World {
   }
 
   World { rules, needs: [Need("p0", 1_000)], context: [], stock }
+}
+
+// No item that's in stock can run out, so nothing competes for it.
+pub fn World.with_plenty(take self) -> World {
+  for item in @stock.keys() {
+    if @stock[item] > 0 { @stock[item] = 1_000_000 }
+  }
+
+  self
 }
 
 pub fn World.one_for_one(take self) -> World {
