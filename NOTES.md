@@ -35,9 +35,9 @@
   used before a shorter one through worse.
 - The parts of a kit choose their stand-ins in the rule's order, and one doesn't switch to a worse
   stand-in to help another.
-- To stay fast, the search doesn't always try a chained rule again after it has run out for a need.
-  Where kits or uneven ratios compete for the same stock, that can, rarely, leave a need short that
-  another chain would have filled.
+- To stay fast, the search limits how often a chained rule may run out again for one need. Where
+  many kits or uneven ratios lead into each other, that can leave a need short, or with a worse
+  stand-in, that another chain would have filled.
 - The search asks a kit's parts for all that's missing, and gives back what it can't use. So where
   the parts compete for the same stock, one may, rarely, be left with a worse stand-in than it
   would have had if only the final quantity had been asked for.

@@ -15,7 +15,7 @@ pub type Search {
   // The items that the current chain is replacing, which it may not come back to.
   path: Set<Text> = Set(),
   spent: Spent = Spent(),
-  // Whether an item that had run out has been given back, so that a spent link might work now.
+  // Whether an item that had run out has been given back, so that asking for less might work.
   has_restocked: Bool = false,
   // The links whose parts have been looked for in stock. They're only noted if this is set.
   pub asked: Set<LinkId>? = none,
@@ -107,13 +107,20 @@ fn Search.attempt(
   // An earlier use of the link is extended, so that its parts are only rounded up once.
   var swap = supply.remove_swap(id) else Swap(id, rule)
   wanted = swap.replaced + missing
+  began = @spent.changes
   @path.add(supply.item)
   if edit @asked is some(asked) { asked.add(id) }
 
   // allow(may-not-terminate): each level adds an item to the path, which never has one twice.
   @grow(edit shelf, edit swap, wanted, reach)
   _ = @path.swap_remove(supply.item)
-  if reach is :chained and swap.replaced < wanted { @spent.add(id) }
+  if swap.replaced == wanted {
+    // There may be more where that came from, for the chains that looped back to this item.
+    @spent.note_change()
+  } else if reach is :chained {
+    @spent.add(id, began)
+  }
+
   proof empty_swap_holds_nothing(swap, @book, @context)
   supply.add_swap(swap)
 }
@@ -222,6 +229,7 @@ fn Search.trim(edit self, edit shelf: Shelf, edit supply: Supply, target: Quanti
   claim supply.total() == target
 
   if supply.covered() <= target { return }
+  @spent.note_change()
   @trim_stand_ins(edit shelf, edit supply, target, :chained)
   @trim_stand_ins(edit shelf, edit supply, target, :direct)
   if supply.covered() > target and shelf.left(supply.item) == 0 { @has_restocked = true }
@@ -263,7 +271,6 @@ fn Search.trim_stand_ins(
     }
 
     @trim_swap(edit shelf, edit swap, swap.replaced - cut)
-    @spent.reopen(swap.link)
     excess -= cut
     proof empty_swap_holds_nothing(swap, @book, @context)
     if swap.replaced == 0 { _ = supply.swaps.remove(at) }

@@ -9,9 +9,10 @@ import ./rulebook { LinkId }
 const spare_repeats = 200
 
 pub type Spent {
-  links: Set<LinkId> = Set(),
-  // Those of the links that might work now.
-  reopened: Set<LinkId> = Set(),
+  // Counts the events that could let a spent link work. Any of them puts every link in doubt.
+  pub readonly changes: Size = 0,
+  // For each link that has run out, what `changes` was when that attempt began.
+  links: Map<LinkId, Size> = Map(),
   // How many times a link has run out that had done so before.
   repeats: Size = 0,
 }
@@ -19,13 +20,15 @@ pub type Spent {
 pub fn Spent.new() -> Spent { Spent {} }
 
 pub fn Spent.should_skip(self, id: LinkId) -> Bool {
-  @links.has(id) and (not @reopened.has(id) or @repeats >= spare_repeats + @links.size)
+  began = @links.get(id) else return false
+  began == @changes or @repeats >= spare_repeats + @links.size
 }
 
-pub fn Spent.add(edit self, id: LinkId) {
+// A change during the attempt counts too, since a link that gave stock back may work if it's asked
+// for less.
+pub fn Spent.add(edit self, id: LinkId, began: Size) {
   if @links.has(id) { @repeats += 1 }
-  @links.add(id)
-  _ = @reopened.swap_remove(id)
+  @links[id] = began
 }
 
-pub fn Spent.reopen(edit self, id: LinkId) { @reopened.add(id) }
+pub fn Spent.note_change(edit self) { @changes += 1 }
