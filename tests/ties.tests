@@ -118,6 +118,14 @@ test "a stand-in that a kit gives up for freed stock can serve an earlier need, 
   expect shortages(trade + [tied("i > d"), tied("k > y")], "i, k, p, 2 j, q, b, d", stock) == "1 j"
 }
 
+test "a stand-in that's given up in a second round of trades isn't left unused" {
+  // Once j has given up d, k takes it in place of e, which i could use.
+  rules = trade
+    + [tied("r > new", "third"), tied("e > new", "third")]
+    + [rule("i > e"), rule("k > d, y"), Rule { ..rule("d > e"), chaining: :last }]
+  expect shortages(rules, "i, r, 2 k, p, 2 j, q, b, d, e", "b, d, e, y, z, 9 new") == "1 k, 1 j"
+}
+
 test "two needs don't go on trading stand-ins a unit at a time" {
   // j is left with d and would rather have b, and k the other way round. One b is spare.
   many = 1 << 50
