@@ -39,6 +39,14 @@ test "plans keep the rules where ties free stock for each other" {
   }
 }
 
+test "plans keep the rules where one trade of stand-ins leads to another" {
+  set_time_limit(120s)
+  for seed in 0..5_000 {
+    world = World.of_trades(seed)
+    judge(world, world.plan())
+  }
+}
+
 // There are far too many paths to try them all, so a search that does will run out of time.
 test "planning through many layers of kits ends, and reaches all of the stock" {
   for seed in 0..10 {
@@ -51,7 +59,12 @@ test "planning through many layers of kits ends, and reaches all of the stock" {
 
 // `stet test --for 5m` gives this one new seeds, to look beyond the fixed ones.
 test "the plans for any seed keep the rules" (seed: Size) {
-  for world in [World(seed), World.of_ties(seed).with_separate_parts(seed)] {
+  for world in [
+    World(seed),
+    World.of_ties(seed).with_separate_parts(seed),
+    World.of_trades(seed),
+    World.of_chains(seed, most: 3),
+  ] {
     judge(world, world.plan())
   }
 }

@@ -67,6 +67,38 @@ pub fn World.of_ties(seed: Size) -> World {
   World { rules, needs, context: [], stock }
 }
 
+// Ties free a row of items in turn. Between them are kits that can't be filled, and that have to
+// make do with one item until the next is freed. So one kit's trade often leads to another's.
+pub fn World.of_trades(seed: Size) -> World {
+  var rng = random.new(u64(seed)), rules = List<Rule>(), needs = List<Need>()
+  var stock: Map<Text, Quantity> = Map.of_pairs([("plenty", 99)])
+  count = 2 + rng.below(6)
+  for at in 0..count {
+    kept = "kept{at}"
+    for item in ["gone{at}", kept] {
+      rules.push(Rule { name: "t-{item}", from: Amount(item), to: [Amount("plenty")], tie: kept })
+    }
+
+    // The last kit would rather have the first item, so trades can also go round in a circle.
+    better = Amount("kept{(at + 1) % count}")
+    rules.push(Rule { name: "kit{at}", from: Amount("kit{at}"), to: [better, Amount("z{at}")] })
+    rules.push(Rule { name: "down{at}", from: better, to: [Amount(kept)], chaining: :last })
+
+    quantity = [1, 1, 1, 2][rng.below(4)]
+    stock[kept] = quantity
+    stock["z{at}"] = if at == count - 1 { rng.below(2) } else { [1, 1, 1, 2][rng.below(4)] }
+    needs.append([Need("gone{at}", 1), Need("kit{at}", 2 + rng.below(2)), Need(kept, quantity)])
+  }
+
+  for at in 0..1 + rng.below(2) {
+    to = Amount("kept{rng.below(count)}")
+    rules.push(Rule { name: "other{at}", from: Amount("other{at}"), to: [to] })
+    needs.insert(rng.below(3), Need("other{at}", 1 + rng.below(2)))
+  }
+
+  World { rules, needs, context: [], stock }
+}
+
 // Every rule may be chained, and only two items are in stock, so the one need has to go through
 // long chains, loops and kits. No quantity in a rule or the need is more than `most`.
 pub fn World.of_chains(seed: Size, most: Positive) -> World {
