@@ -29,8 +29,8 @@
 - A tie that failed has another turn, at the next of its needs that's short, once a second tie has
   freed stock that it could use.
 - A need that's still short may trade a stand-in for a better one that a tie has freed. What it gives
-  up is offered to the whole list. But if that leads to further trades, what they give up is only
-  offered to the needs further down, so that planning always ends.
+  up is offered to the whole list. After a second round of such trades, every need keeps the
+  stand-ins that it has, so that planning ends.
 - Among chains, the ranks decide and not the length. So a long chain through better-ranked rules is
   used before a shorter one through worse.
 - The parts of a kit choose their stand-ins in the rule's order, and one doesn't switch to a worse

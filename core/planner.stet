@@ -64,9 +64,10 @@ pub fn make_plan(job: Job, stock: Map<Text, Quantity>) -> Plan {
     gave_back = planner.run_pass(job)
     made_tie = planner.tied_items.size > tied_before
 
-    // A need may also give back a stand-in, once a tie has freed a better one. That earns only one
-    // more pass, since two needs could go on trading with each other, a unit at a time.
-    if not made_tie and not (gave_back and follows_tie) { break }
+    // A need may also give back a stand-in, once a tie has freed a better one. Two needs could go
+    // on trading a unit at a time, so after a second round they have to keep what they hold.
+    if not made_tie and not gave_back { break }
+    if not made_tie and not follows_tie { planner.settle(job) }
     follows_tie = made_tie
   }
 
@@ -149,6 +150,16 @@ fn Planner.try_tie(edit self, job: Job, tie: Tie, reach: Reach) {
     for id in asked {
       @awaited.extend(job.book.link(id).rule.to.map(part => part.item))
     }
+  }
+}
+
+fn Planner.settle(edit self, job: Job) {
+  proved require @is_sound(job)
+  claim @is_sound(job) and every item: Text { @stock(item) == (old self).stock(item) }
+  claim keeps_shares(old @supplies, @supplies, job.book, job.needs)
+
+  for at, need in job.needs {
+    @supplies[at].settle(proof_only(job.book), proof_only(job.context + need.context))
   }
 }
 

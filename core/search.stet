@@ -130,7 +130,10 @@ fn Search.grow(edit self, edit shelf: Shelf, edit swap: Swap, wanted: Quantity, 
     and (reach is :direct or @book.links[swap.link].rule.chaining is :allowed)
   proved require swap.is_sound(@book, @context)
   claim @has_same_rules(old self)
-  claim swap.is_sound(@book, @context) and swap.is_exact(@book) and swap.link == old swap.link
+  claim swap.is_sound(@book, @context)
+    and swap.is_exact(@book)
+    and swap.link == old swap.link
+    and swap.settled == old swap.settled
   claim every item: Text {
     shelf.left(item) + swap.holds(item) == (old shelf).left(item) + (old swap).holds(item)
   }
@@ -146,6 +149,7 @@ fn Search.grow(edit self, edit shelf: Shelf, edit swap: Swap, wanted: Quantity, 
     invariant @has_same_rules(old self)
       and swap.is_sound(@book, @context)
       and swap.link == old swap.link
+      and swap.settled == old swap.settled
     invariant every item: Text {
       shelf.left(item) + swap.holds(item) == (old shelf).left(item) + (old swap).holds(item)
     }
@@ -157,6 +161,7 @@ fn Search.grow(edit self, edit shelf: Shelf, edit swap: Swap, wanted: Quantity, 
     invariant @has_same_rules(old self)
       and swap.is_sound(@book, @context)
       and swap.link == old swap.link
+      and swap.settled == old swap.settled
     invariant every item: Text {
       shelf.left(item) + swap.holds(item) == (old shelf).left(item) + (old swap).holds(item)
     }
@@ -204,7 +209,10 @@ fn Search.trim_swap(edit self, edit shelf: Shelf, edit swap: Swap, replaced: Qua
   }
 
   claim @has_same_rules(old self)
-  claim swap.is_sound(@book, @context) and swap.is_exact(@book) and swap.link == old swap.link
+  claim swap.is_sound(@book, @context)
+    and swap.is_exact(@book)
+    and swap.link == old swap.link
+    and swap.settled == old swap.settled
   claim every item: Text {
     shelf.left(item) + swap.holds(item) == (old shelf).left(item) + (old swap).holds(item)
   }
@@ -214,6 +222,8 @@ fn Search.trim_swap(edit self, edit shelf: Shelf, edit swap: Swap, replaced: Qua
   rule = @book.link(swap.link).rule
   swap.replaced = replaced
   for at, part in rule.to {
+    proof less_takes_less(rule, part, swap.settled, replaced)
+
     // allow(may-not-terminate): each level is one step further down a finite tree of supplies.
     @trim(edit shelf, edit swap.parts[at], Int(rule.takes(part, replaced)))
   }
@@ -221,7 +231,7 @@ fn Search.trim_swap(edit self, edit shelf: Shelf, edit swap: Swap, replaced: Qua
 
 // Gives back what a supply covers beyond `target`, starting with what's least preferred.
 fn Search.trim(edit self, edit shelf: Shelf, edit supply: Supply, target: Quantity) {
-  proved require supply.continues_chain(@book) and supply.total() >= target
+  proved require supply.continues_chain(@book) and supply.settled() <= target <= supply.total()
   proved require supply.is_sound(@book, @context)
   claim @has_same_rules(old self)
   claim supply.is_sound(@book, @context) and only_moved(old shelf, old supply, shelf, supply)
@@ -236,7 +246,8 @@ fn Search.trim(edit self, edit shelf: Shelf, edit supply: Supply, target: Quanti
   shelf.put_back(edit supply, target)
 }
 
-// Gives back the excess of the stand-ins that take at least this reach, worst rank first.
+// Gives back the excess of the stand-ins that take at least this reach, worst rank first. What's
+// settled is kept.
 fn Search.trim_stand_ins(
   edit self,
   edit shelf: Shelf,
@@ -244,23 +255,27 @@ fn Search.trim_stand_ins(
   target: Quantity,
   reach: Reach,
 ) {
-  proved require supply.continues_chain(@book) and supply.total() >= target
+  proved require supply.continues_chain(@book) and supply.settled() <= target <= supply.total()
   proved require supply.is_sound(@book, @context)
   claim @has_same_rules(old self)
   claim supply.is_sound(@book, @context) and only_moved(old shelf, old supply, shelf, supply)
   claim supply.continues_chain(@book) and supply.swaps.size <= (old supply).swaps.size
   claim supply.total() >= target
-  claim reach is :chained or supply.total() == target or supply.swaps.size == 0
+  claim reach is :chained
+    or supply.total() == target
+    or every swap in supply.swaps { swap.replaced == swap.settled }
 
   var excess = supply.covered() - target
   for at in reverse 0..supply.swaps.size {
     invariant at <= supply.swaps.size <= (old supply).swaps.size
       and excess == supply.total() - target
       and excess >= 0
-    invariant reach is :chained or excess == 0 or supply.swaps.size == at
+    invariant reach is :chained
+      or excess == 0
+      or every done in supply.swaps[at..] { done.replaced == done.settled }
 
     edit swap = supply.swaps[at]
-    kept = if reach is :chained { @replaced_directly(swap) } else { 0 }
+    kept = max(swap.settled, if reach is :chained { @replaced_directly(swap) } else { 0 })
     cut = min(excess, swap.replaced - kept)
     if cut == 0 { continue }
     spec rule = @book.links[swap.link].rule

@@ -7,7 +7,13 @@ import ./rulebook { LinkId, Rulebook }
 pub data Supply { item: Text, from_stock: Quantity = 0, swaps: List<Swap> = [] }
 
 // One use of a rule, with a supply for each of the rule's parts.
-pub data Swap { link: LinkId, replaced: Quantity, parts: List<Supply> }
+pub data Swap {
+  link: LinkId,
+  replaced: Quantity,
+  parts: List<Supply>,
+  // How much of `replaced` may no longer be traded for a better stand-in.
+  settled: Quantity = 0,
+} where settled <= replaced
 
 pub fn Swap.new(link: LinkId, rule: Rule) -> Swap {
   claim every item: Text { result.holds(item) == 0 }
@@ -31,6 +37,29 @@ pub fn Supply.stand_ins(self) -> Shelf {
   var shelf = Shelf { items: Map() }
   for swap in @swaps { shelf.release(swap.parts) }
   shelf
+}
+
+// Makes the supply keep all the stand-ins that it has, whatever is added to it later.
+pub fn Supply.settle(edit self, book: ProofOnly<Rulebook>, context: ProofOnly<[Text]>) {
+  proved require @is_sound(book, context)
+  claim @is_sound(book, context) and @is_settled_from(old self)
+
+  for at in 0..@swaps.size {
+    invariant @is_sound(book, context) and @is_settled_from(old self)
+
+    // allow(may-not-terminate): each level is one step further down a finite tree of supplies.
+    @swaps[at].settle(book, context)
+  }
+}
+
+fn Swap.settle(edit self, book: ProofOnly<Rulebook>, context: ProofOnly<[Text]>) {
+  proved require @is_sound(book, context) and @is_exact(book)
+  claim @is_sound(book, context) and @is_exact(book)
+  claim @link == old @link and @replaced == old @replaced
+  claim every item: Text { @holds(item) == (old self).holds(item) }
+
+  @settled = @replaced
+  for edit part in @parts { part.settle(book, context) }
 }
 
 pub fn Supply.remove_swap(edit self, link: LinkId) -> Swap? {
@@ -95,6 +124,18 @@ pub spec fn Swap.holds(self, item: Str) -> Int { @parts.sum(part => part.holds(i
 
 pub spec fn Supply.total(self) -> Int { @from_stock + @swaps.sum(swap => swap.replaced) }
 
+pub spec fn Supply.settled(self) -> Int { @swaps.sum(swap => swap.settled) }
+
+// The supply holds and covers the same as before, by the same links.
+pub spec fn Supply.is_settled_from(self, before: Supply) -> Bool {
+  @item == before.item
+    and @from_stock == before.from_stock
+    and @total() == before.total()
+    and @swaps.size == before.swaps.size
+    and (every at, swap in @swaps { swap.link == before.swaps[at].link })
+    and every item: Text { @holds(item) == before.holds(item) }
+}
+
 // Every swap in the supply, at any depth, keeps to its rule and has just what the rule calls for.
 pub spec fn Supply.is_sound(self, book: Rulebook, context: [Text]) -> Bool {
   every swap in @swaps {
@@ -114,6 +155,7 @@ pub spec fn Swap.is_sound(self, book: Rulebook, context: [Text]) -> Bool {
     part.item == rule.to[at].item
       and part.is_sound(book, context)
       and part.continues_chain(book)
+      and part.settled() <= rule.due(rule.to[at], @settled)
       and (part.swaps.size == 0 or rule.chaining is :allowed)
   }
 }
@@ -136,9 +178,10 @@ pub proof fn empty_swap_holds_nothing(swap: Swap, book: Rulebook, context: [Text
   }
 }
 
-// Stock has only moved between the shelf and the supply, so that none was made or lost.
+// Stock has only moved between the shelf and the supply, so that none was made or lost, and what
+// was settled still is.
 pub spec fn only_moved(old_shelf: Shelf, old_supply: Supply, shelf: Shelf, supply: Supply) -> Bool {
-  supply.item == old_supply.item and every item: Text {
+  supply.item == old_supply.item and supply.settled() == old_supply.settled() and every item: Text {
     shelf.left(item) + supply.holds(item) == old_shelf.left(item) + old_supply.holds(item)
   }
 }
