@@ -30,6 +30,21 @@ test "a kit with a scarce part at every step doesn't double the search at every 
   expect plan.shortages.map(shortage => shortage.quantity) == [500]
 }
 
+test "the limit on repeated failures grows with the problem" {
+  // For each part, two kits in turn hold s while the chain from c runs out. The third rule needs
+  // it.
+  var rules = List<Rule>(), parts = List<Text>(), stock = Map<Text, Quantity>()
+  for i in 0..500 {
+    texts = ["a# > b#, c#", "a# > d#, c#", "a# > c#", "b# > s#", "d# > s#", "c# > m#", "m# > s#"]
+    rules.append(texts.map(text => rule(text.replace("#", "{i}"))))
+    parts.push("a{i}")
+    stock["s{i}"] = 1
+  }
+
+  rules.push(rule("top > {parts.join(", ")}"))
+  expect standin.plan(Rulebook(rules), needs_of("top"), [], stock).shortages.is_empty()
+}
+
 test "a chain may be thousands of steps long" {
   book = Rulebook(List.filled_by(5_000, i => rule("p{i} > p{i + 1}")))
   plan = standin.plan(book, [Need("p0", 5)], [], stock_of("3 p5000"))
