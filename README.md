@@ -76,12 +76,21 @@ It chooses like this:
    A tied rule may start a chain, but never continues one.
 
 This follows your priorities, and isn't an optimizer: a need doesn't give up its best stand-in to
-help a later one, so list the important needs first.
+help a later one, so list the important needs first. Nor does one part of a kit give way to another,
+so a shortage doesn't always mean that no plan exists. [NOTES.md](NOTES.md) has the cases.
 
 Time depends on how many rules a short need can reach. With 270,000 rules in families of ten items,
 50,000 needs took about 2 seconds. With 3,000 random rules and kits all looping into each other, 500
-needs took about 7. With ties added, both took two or three times as long, since the needs that are
-still short are searched again after one is made.
+needs took 15 to 20. Ties add to that, since the needs that are still short are searched again after
+one is made.
+
+Some unusual rules cost much more, so don't plan with rules from someone you don't trust:
+- Time is quadratic in the stand-ins that one need uses, and in ties that each wait for stock from
+  the next. 20,000 such stand-ins took 2 seconds, and 2,000 such ties took 9.
+- Where two parts of a kit lead to the same next kit, the chains double at each level, for as long
+  as the stock lasts. 22 such levels took 9 seconds, even though the need ended up short.
+- The search is recursive, and panics if it gets about 125,000 steps deep. It can do so in a large
+  web of rules, even if there's a short chain to stock.
 
 ## What's proved
 
@@ -99,21 +108,24 @@ For any rules, needs, context and stock, in every plan that's returned:
 - Each need gets as much of its own item as the earlier needs for that item leave, unless a tie
   replaces it.
 
-The proofs stop there. They don't say which stand-in is chosen, or that one is found at all. They
+The proofs stop there. They don't say which stand-in is chosen, or that one is found at all. A tie
+binds the list's own needs, so an item that it replaced may still be used as a stand-in. The proofs
 cover the `Plan` and not how a line prints, and say nothing of a call that doesn't return.
 
 ## What's only tested
 
-- **The order of preference,** including when a tie has its turn. It has examples, and 80,000 random
-  problems are compared with a slow, plain planner. The plans are the same in all but four, where a
-  kit's parts compete for stock. [NOTES.md](NOTES.md) has those limits of the search.
+- **The order of preference,** including when a tie has its turn. It has examples, and 120,000 small
+  random problems are compared with a slow, plain planner. The plans are the same in all but four,
+  where a kit's parts compete for stock. That's rare in those problems. In a trial on long chains of
+  kits with scarce stock, nearly 1 plan in 100 differed.
 - **That a stand-in isn't overlooked.** On random problems, some with quantities up to the largest
   Int, no need is short while an untied rule's whole kit for it is left over. With one-for-one
-  rules, the same is tested for chains.
+  rules, the same is tested for chains. With chains of kits, the plain planner finds nothing in what
+  a short need left, on 20,000 problems.
 - **That a chain never comes back to an item,** and that lines are in the order of the needs.
 - **That `Rulebook` accepts rules that make sense,** and names the right fault in the others.
-- **That planning finishes, without a panic.** The search is recursive, so a chain of 100,000 steps
-  works, but one of a million overflows the stack.
+- **That planning finishes, without a panic.** That includes a chain of 100,000 steps, and 60 layers
+  of kits with scarce parts.
 
 Some indexes, sums and ranges are checked at run time, such as that no stock falls below zero when a
 failed tie is undone. The proofs rely on those checks, so a bug there would panic, and not return a
