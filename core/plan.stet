@@ -135,7 +135,6 @@ fn lines_for(
   }
 
   for at, swap in supply.swaps {
-    invariant unreplaced(lines, need) == if chain.size == 0 { supply.from_stock } else { 0 }
     invariant cover(
       lines,
       book,
@@ -148,7 +147,6 @@ fn lines_for(
       if chain.size == 0 { is_from(line, supply, book) } else { line.chain.first() == chain[0] }
     }
 
-    invariant chain == old chain
     invariant every line in lines {
       line.need == need and line.is_reached_from(start, book, context)
     }

@@ -45,8 +45,6 @@ pub fn Supply.settle(edit self, book: ProofOnly<Rulebook>, context: ProofOnly<[T
   claim @is_sound(book, context) and @is_settled_from(old self)
 
   for at in 0..@swaps.size {
-    invariant @is_sound(book, context) and @is_settled_from(old self)
-
     // allow(may-not-terminate): each level is one step further down a finite tree of supplies.
     @swaps[at].settle(book, context)
   }
