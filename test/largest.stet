@@ -15,6 +15,19 @@ fn follow_long_chain() {
   }
 }
 
+fn pass_over_dead_end(steps: Size) {
+  dead_end = List.filled_by(steps, i => one_for_one("p{i}", "p{i + 1}"))
+  book = Rulebook(dead_end + [one_for_one("p0", "q"), one_for_one("q", "s")])
+  plan = standin.plan(book, [Need("p0", 1)], [], Map.of_pairs([("s", 1)]))
+  if plan.lines.map(line => "{line}") != ["1 s for 1 q [q>s] for 1 p0 [p0>q]"] {
+    panic("the chain through q wasn't taken")
+  }
+
+  if standin.plan(book, [Need("p0", 1)], [], Map()).shortages.size != 1 {
+    panic("with nothing in stock, the need should be short")
+  }
+}
+
 // Each family of ten items has 20 in stock, all of one item, which its needs have to share.
 fn serve_many_families() {
   var rules = List<Rule>(), stock = Map<Text, Quantity>()
@@ -36,5 +49,9 @@ fn serve_many_families() {
 
 fn main() {
   follow_long_chain()
+  pass_over_dead_end(200_000)
+
+  // A build that isn't optimized fits about twice as many steps on its stack.
+  pass_over_dead_end(400_000)
   serve_many_families()
 }
