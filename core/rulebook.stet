@@ -86,6 +86,13 @@ internal fn Rulebook.links_from(self, item: Str) -> [LinkId] {
   @by_item.get(item) else []
 }
 
+// Returns the links that can replace an item that is itself a stand-in, best first.
+internal fn Rulebook.links_after(self, item: Str) -> List<LinkId> {
+  claim every id in result { @replaces(id, item) and @may_continue(id) }
+
+  @links_from(item).filter(id => @link(id).rule.can_continue_chain())
+}
+
 internal fn Rulebook.links_in(self, tie: Tie) -> [LinkId] {
   from self
   claim every id in result { id < @links.size and @links[id].is_in(tie) }

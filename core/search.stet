@@ -1,9 +1,13 @@
 // Finds stand-ins for one need, by a depth-first search of the rules.
 
-import ./rule { Quantity, less_takes_less }
+part turns
+
+import ./length { Length, endless, one_longer }
+import ./rule { Amount, Quantity, Rule, less_takes_less }
 import ./rulebook { LinkId, Rulebook }
 import ./spent { Spent }
 import ./supply { Shelf, Supply, Swap, empty_swap_holds_nothing, only_moved }
+import ./survey { Survey }
 
 // Whether a rule's parts have to be in stock, or may be replaced in turn. An item's rules are all
 // tried the first way before any is tried the second.
@@ -12,10 +16,12 @@ pub type Reach = direct | chained
 pub type Search {
   pub readonly book: read Rulebook,
   pub readonly context: List<Text>,
+  // The survey that was made before the first chain was tried.
+  surveys: List<Survey> = [],
   // The items that the current chain is replacing, which it may not come back to.
   path: Set<Text> = Set(),
   spent: Spent = Spent(),
-  // Whether an item that had run out has been given back, so that asking for less might work.
+  // Whether stock has been given back, so that asking for less might work.
   has_restocked: Bool = false,
   // The links whose parts have been looked for in stock. They're only noted if this is set.
   pub asked: Set<LinkId>? = none,
@@ -38,6 +44,10 @@ pub fn Search.apply(
   claim every swap in supply.swaps { swap.link == id or (old supply).swaps.has(swap) }
   claim supply.from_stock == old supply.from_stock
   claim supply.total() <= max(target, (old supply).total())
+
+  if reach is :chained and @surveys.is_empty() {
+    @add_survey(Survey(self, shelf, supply, @book.links_from(supply.item)))
+  }
 
   @attempt(edit shelf, edit supply, id, target, reach)
   if not @has_restocked { return }
@@ -100,16 +110,18 @@ fn Search.attempt(
 
   rule = @book.link(id).rule
   if reach is :chained and (@spent.should_skip(id) or not rule.chaining.may_be_followed) { return }
-  if not rule.suits(@context) or rule.to.any(part => @path.has(part.item)) { return }
+  if not @may_use(rule) { return }
   missing = target - supply.covered()
   if missing <= 0 { return }
+  if edit @asked is some(asked) { asked.add(id) }
+  is_new = supply.swaps.all(swap => swap.link != id)
+  if is_new and @fewest_steps(shelf, rule) == endless { return }
 
   // An earlier use of the link is extended, so that its parts are only rounded up once.
   var swap = supply.remove_swap(id) else Swap(id, rule)
   wanted = swap.replaced + missing
   began = @spent.changes
   @path.add(supply.item)
-  if edit @asked is some(asked) { asked.add(id) }
 
   // allow(may-not-terminate): each level adds an item to the path, which never has one twice.
   @grow(edit shelf, edit swap, wanted, reach)
@@ -242,7 +254,7 @@ fn Search.trim(edit self, edit shelf: Shelf, edit supply: Supply, target: Quanti
   @spent.note_change()
   @trim_stand_ins(edit shelf, edit supply, target, :chained)
   @trim_stand_ins(edit shelf, edit supply, target, :direct)
-  if supply.covered() > target and shelf.left(supply.item) == 0 { @has_restocked = true }
+  if supply.covered() > target { @has_restocked = true }
   shelf.put_back(edit supply, target)
 }
 

@@ -1,0 +1,98 @@
+// Measures how far each item is from stock, so that the search only enters chains that can get
+// there. It works breadth first and without recursion, so dead ends cost no stack.
+
+import ./length { Length, endless }
+import ./rulebook { LinkId }
+import ./search { Search }
+import ./supply { Shelf, Supply }
+
+// A survey doesn't know how much will be asked for, or what else will take the same stock. So the
+// real chains may be longer than it says, or not exist, but they're never shorter.
+pub type Survey {
+  // The links that were looked at.
+  pub readonly links: List<LinkId> = [],
+  // The items that they lead to, nearest first, and where each is in that list.
+  items: List<Item> = [],
+  places: Map<Text, Size> = Map(),
+  // How many of the items have had their own links looked at.
+  explored: Size = 0,
+  ways: List<Way> = [],
+}
+
+data Item {
+  name: Text,
+  // How many steps it takes to find a stand-in for it.
+  length: Length = endless,
+  // The positions of the ways that lack this item.
+  lacked_by: List<Size> = [],
+}
+
+// A way to replace the item at `place`, once this many of its parts have stand-ins of their own.
+data Way { place: Size, lacking: Size }
+
+// Surveys the chains that could add to a supply, starting with these links.
+pub fn Survey.new(search: Search, shelf: Shelf, supply: Supply, first: [LinkId]) -> Survey {
+  var survey = Survey {}
+  _ = survey.place_of(supply.item)
+  for id in first { survey.add_link(search, shelf, id) }
+  survey.explored = 1
+  while survey.explored < survey.items.size { survey.explore_next(search, shelf) }
+  survey.measure()
+  survey
+}
+
+// Returns the fewest steps in which a stand-in for the item could be found.
+pub fn Survey.length_from(self, item: Str) -> Length {
+  place = @places.get(item) else return 1
+  @items[place].length
+}
+
+fn Survey.explore_next(edit self, search: Search, shelf: Shelf) {
+  for id in search.book.links_after(@items[@explored].name) { @add_link(search, shelf, id) }
+  @explored += 1
+}
+
+// Adds a link from the item that's being explored.
+fn Survey.add_link(edit self, search: Search, shelf: Shelf, id: LinkId) {
+  rule = search.book.link(id).rule
+  if not search.may_use(rule) or rule.to.any(part => part.item == @items[0].name) { return }
+  @links.push(id)
+  var lacking = 0
+  for part in rule.to {
+    is_at_hand = search.is_at_hand(shelf, rule, part)
+    if not is_at_hand { lacking += 1 }
+
+    // A part that's at hand can run out, so what's behind it is surveyed too.
+    if rule.chaining.may_be_followed {
+      at = @place_of(part.item)
+      if not is_at_hand { @items[at].lacked_by.push(@ways.size) }
+    }
+  }
+
+  @ways.push(Way { place: @explored, lacking })
+}
+
+fn Survey.place_of(edit self, item: Str) -> Size {
+  place = @places.get_or_insert(item, @items.size)
+  if place == @items.size { @items.push(Item { name: item }) }
+  place
+}
+
+// Works outward from the stock, a step at a time. A kit is reached with the last of its parts.
+fn Survey.measure(edit self) {
+  var lacking = @ways.map(way => way.lacking), length = 1
+  var reached = @ways.filter(way => way.lacking == 0).map(way => way.place)
+  while not reached.is_empty() {
+    for place in replace(edit reached, []) {
+      edit item = @items[place]
+      if item.length != endless { continue }
+      item.length = length
+      for way in item.lacked_by {
+        lacking[way] -= 1
+        if lacking[way] == 0 { reached.push(@ways[way].place) }
+      }
+    }
+
+    length += 1
+  }
+}
