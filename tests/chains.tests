@@ -1,5 +1,5 @@
 import standin { Chaining, Rule, Rulebook }
-import ./shorthand { needs_of, revised, rule, stock_of }
+import ./shorthand { needs_of, revised, rule, rules_of, stock_of }
 
 test "a missing stand-in is replaced in turn, and the ratios multiply" {
   expect revised([rule("a > 2 b"), rule("b > 3 c")], "2 a", "b, 99 c")
@@ -93,6 +93,32 @@ test "a chain that failed for a large quantity can serve a smaller one" {
   texts = ["a > 5 k", "a > j", "j > k", "k > m", "m > b, c", "b > d", "c > d", "top > a"]
   plan = standin.plan(Rulebook(texts.map(text => rule(text))), needs_of("top"), [], stock_of("2 d"))
   expect plan.lines.map(line => (line.quantity, line.item)) == [(1, "d"), (1, "d")]
+}
+
+test "plentiful stock is found behind kits that lead into each other" {
+  web = "l > r, t; a > h, o; c > q; h > l, p, f; b > t, k; j > p, f, i; d > b, k; j > h, e; "
+    + "h > o; q > r, p, h; q > b, h, m; q > m, d; i > f; f > r; d > t; o > d, g, e; k > g; "
+    + "t > s, r, n; c > d; o > q; b > l, s; t > i; m > c; k > s, e; g > j; k > m, s; s > f, k; "
+    + "m > f, n, h; j > m"
+  plan = standin.plan(Rulebook(rules_of(web)), needs_of("a"), [], stock_of("999 r"))
+  expect plan.shortages.is_empty()
+  expect plan.lines.all(line => line.item == "r" and line.quantity == 1)
+  lines = plan.lines.sorted_by(line => line.chain.size)
+  expect lines.map(line => line.chain.size) == [7, 8, 9, 10]
+  for line in lines[2..] {
+    expect Set.of(line.chain.map(step => step.to.item)).has_all(Set.of(["m", "c"]))
+  }
+}
+
+test "plentiful stock is found where many chains loop back before they reach it" {
+  web = "p91 > p78; p18 > p66, p75, p13; p13 > p53; p34 > p25; p6 > p51; p83 > p44, p94, p87; "
+    + "p22 > p78, p6, p75; p56 > p72; p99 > p40, p10, p94; p72 > p22; p0 > p71; p71 > p45; "
+    + "p51 > p99; p45 > p98; p98 > p93; p28 > p18, p8; p39 > p99; p44 > p34, p63; p28 > p46; "
+    + "p51 > p40, p57; p46 > p78; p25 > p87, p91, p93; p10 > p66; p87 > p35, p75, p41; "
+    + "p92 > p75, p78; p41 > p49; p78 > p40; p94 > p28; p66 > p92; p49 > p35; p63 > p41, p17; "
+    + "p17 > p56; p35 > p72, p39; p57 > p33, p28; p75 > p53; p93 > p91, p51; p53 > p0"
+  stock = stock_of("99999 p8, 99999 p33, 99999 p40")
+  expect standin.plan(Rulebook(rules_of(web)), needs_of("p83"), [], stock).shortages.is_empty()
 }
 
 test "a family of parts that all replace each other doesn't take forever" {

@@ -19,6 +19,9 @@ pub fn rule(text: Str) -> Rule {
   Rule { name: "{from.item}>{to[0].item}", from, to }
 }
 
+// Reads "a > b; b > c, d" as two rules.
+pub fn rules_of(text: Str) -> List<Rule> { text.split(';').map(piece => rule(piece)) }
+
 pub fn needs_of(text: Str) -> List<Need> {
   amounts(text).map(amount => Need(amount.item, amount.quantity))
 }
