@@ -45,6 +45,25 @@ test "the limit on repeated failures grows with the problem" {
   expect standin.plan(Rulebook(rules), needs_of("top"), [], stock).shortages.is_empty()
 }
 
+test "a maze of scraps doesn't hide the plentiful stock beyond it" {
+  // Countless paths end at a scrap, and they're all shorter than the way out.
+  scrap = each(1, 3)
+  var rules: List<Rule> = [rule("top > 99 p0")], stock = stock_of("{1 << 60} out20")
+  for i in 0..16 {
+    stock["p{i}"] = scrap
+    rules.append([rule("p{i} > 2 q{i}"), rule("q{i} > p{(i + 1) % 16}, p{(i + 5) % 16}")])
+    for j in 0..16 {
+      if i != j {
+        rules.push(Rule { ..rule("p{i} > q{j}, p{j}"), name: "{i}.{j}" })
+      }
+    }
+  }
+
+  for i in 1..16 { rules.push(rule("p{i} > out0")) }
+  for i in 0..20 { rules.push(rule("out{i} > out{i + 1}")) }
+  expect standin.plan(Rulebook(rules), needs_of("top"), [], stock).shortages.is_empty()
+}
+
 test "a chain may be thousands of steps long" {
   book = Rulebook(List.filled_by(5_000, i => rule("p{i} > p{i + 1}")))
   plan = standin.plan(book, [Need("p0", 5)], [], stock_of("3 p5000"))

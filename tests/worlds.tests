@@ -140,6 +140,46 @@ pub fn World.of_layers(seed: Size, depth: Size) -> World {
   World { rules, needs: [Need("p0", 1_000)], context: [], stock }
 }
 
+// More of an item than the rules of any of these worlds could call for.
+pub const plenty = 1 << 60
+
+// A large web of rules, half of them kits, with a few plentiful items and nothing else in stock. No
+// quantity in a rule is more than `most`.
+pub fn World.of_web(seed: Size, most: Positive) -> World {
+  var rng = random.new(u64(seed)), rules = List<Rule>(), stock = Map<Text, Quantity>()
+  var items = List.filled_by(100, at => "p{at}")
+  for at in 0..300 {
+    rng.shuffle(edit items)
+    amounts = items[..4].map(item => Amount(item, 1 + rng.below(most)))
+    parts = [1, 1, 2, 3][rng.below(4)]
+    rules.push(Rule {
+      name: "r{at}",
+      from: amounts[0],
+      to: amounts[1..=parts],
+      rank: rng.below(2),
+      in_batches: rng.below(4) == 0,
+      two_way: parts == 1 and rng.below(10) == 0,
+      chaining: if rng.below(10) > 0 { :allowed } else { Chaining.all[rng.below(3)] },
+      unless: tags(edit rng, one_in: 20),
+    })
+  }
+
+  for item in items[4..6 + rng.below(3)] { stock[item] = plenty }
+  needs = items[10..15].map(item => Need(item, 1 + rng.below(9), tags(edit rng, one_in: 3)))
+  World { rules, needs, context: [], stock }
+}
+
+// Adds a few each of some of the items that the rules lead to.
+pub fn World.with_scraps(take self, seed: Size) -> World {
+  var rng = random.new(~u64(seed))
+  one_in = [3, 10, 30][rng.below(3)]
+  for item in Set.of(@rules.map(rule => rule.to[0].item)) {
+    if not @stock.has(item) and rng.below(one_in) == 0 { @stock[item] = 1 + rng.below(3) }
+  }
+
+  self
+}
+
 // No item that's in stock can run out, so nothing competes for it.
 pub fn World.with_plenty(take self) -> World {
   for item in @stock.keys() {
