@@ -12,8 +12,9 @@ data Way { rule: Rule, from: Amount, to: List<Amount>, is_backward: Bool }
 data Found { item: Text, own: Int = 0, uses: Map<Int, Use> = Map() }
 data Use { replaced: Int, parts: List<Found> }
 
-// What a search for one need goes by. `path` is the items that the chain has replaced so far.
-data Query { tags: List<Text>, may_chain: Bool, path: List<Text> = [] }
+// What a search for one need goes by. `steps` is how many more the chain may take, and `path` is
+// the items that it has replaced so far.
+data Query { tags: List<Text>, steps: Int, path: List<Text> = [] }
 
 data Model { world: World, ways: List<Way>, stock: Map<Text, Quantity>, tied: Set<Text> = Set() }
 
@@ -61,9 +62,12 @@ fn Way.calls_for(self, part: Amount, replaced: Int) -> Int {
 
 fn Found.total(self) -> Int { @own + @uses.values().sum(use => use.replaced) }
 
-fn Model.query_for(self, need: Size, may_chain: Bool) -> Query {
-  Query { tags: @world.context + @world.needs[need].context, may_chain }
+fn Model.query_for(self, need: Size, steps: Int) -> Query {
+  Query { tags: @world.context + @world.needs[need].context, steps }
 }
+
+// A chain replaces a different item at each step.
+fn Model.longest_chain(self) -> Size { Set.of(@ways.map(way => way.from.item)).size }
 
 fn Model.take_own(edit self, edit found: Found, quantity: Int) {
   while found.total() < quantity and (@stock.get(found.item) else 0) > 0 {
@@ -81,19 +85,19 @@ fn Model.give_back(edit self, found: Found) {
 
 fn Model.serve(edit self, edit found: List<Found>, need: Size) {
   quantity = @world.needs[need].quantity
-  for may_chain in [false, true] {
+  for steps in 1..=@longest_chain() {
     for at, way in copy @ways {
       if way.from.item != found[need].item or found[need].total() == quantity { continue }
       if way.rule.tie is none {
-        @use_most(edit found[need], at, quantity, @query_for(need, may_chain))
+        @use_most(edit found[need], at, quantity, @query_for(need, steps))
       } else {
-        @try_tie(edit found, way, may_chain)
+        @try_tie(edit found, way, steps)
       }
     }
   }
 }
 
-fn Model.try_tie(edit self, edit found: List<Found>, first: Way, may_chain: Bool) {
+fn Model.try_tie(edit self, edit found: List<Found>, first: Way, longest: Int) {
   var members = List<(Size, Size)>()
   for at, way in @ways {
     if way.rule.tie != first.rule.tie or way.is_backward != first.is_backward { continue }
@@ -112,9 +116,9 @@ fn Model.try_tie(edit self, edit found: List<Found>, first: Way, may_chain: Bool
     redone[need] = Found { item: found[need].item }
   }
 
-  for chains in [false, may_chain] {
+  for steps in 1..=longest {
     for (need, way) in members {
-      trial.use_most(edit redone[need], way, @world.needs[need].quantity, @query_for(need, chains))
+      trial.use_most(edit redone[need], way, @world.needs[need].quantity, @query_for(need, steps))
     }
   }
 
@@ -153,9 +157,7 @@ fn Model.complete(edit self, edit use: Use, way: Way, query: Query) -> Bool {
   quantities = way.to.map(part => way.calls_for(part, use.replaced))
   for at, quantity in quantities { @take_own(edit use.parts[at], quantity) }
   for at, quantity in quantities {
-    if query.may_chain and way.rule.chaining is :allowed {
-      @replace_part(edit use.parts[at], quantity, query)
-    }
+    if way.rule.chaining is :allowed { @replace_part(edit use.parts[at], quantity, query) }
 
     if use.parts[at].total() < quantity { return false }
   }
@@ -164,11 +166,11 @@ fn Model.complete(edit self, edit use: Use, way: Way, query: Query) -> Bool {
 }
 
 fn Model.replace_part(edit self, edit part: Found, quantity: Int, query: Query) {
-  for may_chain in [false, true] {
+  for steps in 1..query.steps {
     for at in 0..@ways.size {
       way = @ways[at]
       if way.from.item == part.item and way.rule.tie is none and way.rule.chaining is not :final {
-        @use_most(edit part, at, quantity, Query { ..query, may_chain })
+        @use_most(edit part, at, quantity, Query { ..query, steps })
       }
     }
   }

@@ -22,6 +22,19 @@ test "no need is short of what plentiful items could cover, whatever scraps ther
   expect covered > 500
 }
 
+test "where items are plentiful or out of stock, no chain is longer than it has to be" {
+  set_time_limit(120s)
+  most = each(1, 3)
+  for seed in 0..150 {
+    world = World.of_web(seed, most)
+    plan = world.plan()
+    for at, need in world.needs {
+      lengths = plan.lines.filter(line => line.need == at).map(line => line.chain.size)
+      expect lengths.max() == fewest_steps(world, need)
+    }
+  }
+}
+
 // Returns the least length at which plentiful items alone cover a need, if they ever do. The world
 // has no ties.
 fn fewest_steps(world: World, need: Need) -> Int? {

@@ -38,6 +38,14 @@ test "through long chains, loops and kits, the plan for single units is the mode
   }
 }
 
+test "through long chains, loops and kits whose parts don't compete, the plan is the model's" {
+  set_time_limit(120s)
+  for seed in 0..world_count {
+    world = World.of_chains(seed, most: 3).with_separate_parts(seed)
+    expect world.plan() == model_plan(world)
+  }
+}
+
 test "through long chains, loops and kits, the plan is the model's if stock can't run out" {
   set_time_limit(120s)
   for seed in 0..world_count {
