@@ -1,8 +1,9 @@
 // The list that is being revised, and how a tie would apply to it.
 
+import ./length { Length, endless }
 import ./plan { Need }
 import ./rulebook { LinkId, Rulebook, Tie }
-import ./search { Reach, Search }
+import ./search { Search }
 import ./supply { Shelf, Supply, held }
 
 pub type Job {
@@ -61,14 +62,16 @@ pub fn Job.members(self, tie: Tie) -> List<Member>? {
   members
 }
 
-// Draws a new supply for each member, by its link alone. Some may fall short. The links whose
-// parts were looked for are added to `asked`.
+// Draws a new supply for each member, by its link alone, in chains of up to `longest` steps. If
+// some fall short, `latest` is the least length that might cover them all. The links whose parts
+// were looked for are added to `asked`.
 pub fn Job.draw_for(
   self,
   edit shelf: Shelf,
   members: [Member],
-  farthest: Reach,
+  longest: Length,
   edit asked: Set<LinkId>,
+  edit latest: Length,
 ) -> List<Supply> {
   proved require @are_members(members)
   claim every i, supply in result { i < members.size and supply.is_only_by(members[i].link) }
@@ -79,7 +82,10 @@ pub fn Job.draw_for(
   }
 
   var supplies = members.map(member => Supply { item: @needs[member.need].item })
-  for reach in Reach.all {
+  var searches = members.map(member => @search_for(member.need)), length = 1
+  for edit search in searches { search.asked = Set<LinkId>() }
+  latest = 1
+  while length != endless and latest <= longest {
     invariant every i, supply in supplies {
       i < members.size and supply.is_only_by(members[i].link)
     }
@@ -88,6 +94,7 @@ pub fn Job.draw_for(
       shelf.left(item) + held(supplies, item) == (old shelf).left(item)
     }
 
+    var soonest = endless
     for at, member in members {
       invariant every i, supply in supplies {
         i < members.size and supply.is_only_by(members[i].link)
@@ -96,13 +103,21 @@ pub fn Job.draw_for(
       invariant supplies.size == members.size
         and every i, supply in supplies { @fits(members[i].need, supply) }
 
-      var search = @search_for(member.need)
-      search.asked = Set<LinkId>()
-      search.apply(edit shelf, edit supplies[at], member.link, @needs[member.need].quantity, reach)
-      if search.asked is some(ids) { asked.add_all(ids) }
+      quantity = @needs[member.need].quantity
+      if supplies[at].covered() == quantity { continue }
+      edit search = searches[at]
+      search.apply(edit shelf, edit supplies[at], member.link, quantity, length)
+      if supplies[at].covered() == quantity { continue }
+      next = search.end_round(shelf, supplies[at], [member.link], length, longest)
+      soonest = min(soonest, next)
+      latest = max(latest, next)
     }
 
-    if reach == farthest { break }
+    length = soonest
+  }
+
+  for search in searches {
+    if search.asked is some(ids) { asked.add_all(ids) }
   }
 
   supplies

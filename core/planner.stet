@@ -2,10 +2,10 @@
 
 import ./cover { accounts_for }
 import ./job { Job, Member }
+import ./length { Length, endless }
 import ./plan { Plan, used, write_up }
 import ./rule { Quantity }
 import ./rulebook { LinkId, Tie }
-import ./search { Reach }
 import ./shares { gives_shares, is_tied, keeps_shares, share, unclaimed, writing_gives_shares }
 import ./supply { Shelf, Supply, held }
 import ./ties { is_begun, is_made, keeps_ties, writing_keeps_ties }
@@ -16,8 +16,9 @@ type Planner {
   supplies: List<Supply>,
   // The items that a tie has replaced. A second tie mustn't take one of them from the first.
   tied_items: Set<Text> = Set(),
-  // The ties that have been tried in this pass. Every need in a tie would otherwise try it again.
-  tried: Set<(Tie, Reach)> = Set(),
+  // The ties that have been tried in this pass, with the length at which each might yet work. Every
+  // need in a tie would otherwise try it again.
+  tried: Map<Tie, Length> = Map(),
   // The items that the failed ones looked for. They're worth another try once any of these is
   // freed.
   awaited: Set<Text> = Set(),
@@ -98,58 +99,70 @@ fn Planner.run_pass(edit self, job: Job) -> Bool {
   gave_back
 }
 
+// Takes what is one step from the need, then what is two, and so on, until it's covered.
 fn Planner.substitute(edit self, job: Job, need: Size) {
   proved require @is_sound(job)
   claim @is_sound(job) and every item: Text { @stock(item) == (old self).stock(item) }
   claim keeps_shares(old @supplies, @supplies, job.book, job.needs)
 
   quantity = job.needs[need].quantity
-  var search = job.search_for(need)
-  for reach in Reach.all {
+  links = job.book.links_from(job.needs[need].item)
+  untied = links.filter(id => job.book.link(id).rule.tie is none)
+  var search = job.search_for(need), length = 1
+  while length != endless {
     invariant @is_sound(job) and every item: Text { @stock(item) == (old self).stock(item) }
 
-    for id in job.book.links_from(job.needs[need].item) {
+    var next_tie = endless
+    for id in links {
       if @supplies[need].covered() == quantity { return }
       if job.book.link(id).tie() is some(tie) {
-        @try_tie(job, tie, reach)
+        next_tie = min(next_tie, @try_tie(job, tie, length))
       } else {
         spec earlier = self
-        search.apply(edit @shelf, edit @supplies[need], id, quantity, reach)
+        search.apply(edit @shelf, edit @supplies[need], id, quantity, length)
         prove every other: Tie {
           if is_begun(other, job.book, @supplies) { is_begun(other, job.book, earlier.supplies) }
         }
       }
     }
+
+    if @supplies[need].covered() == quantity { return }
+    length = min(next_tie, search.end_round(@shelf, @supplies[need], untied, length))
   }
 }
 
-// Replaces the whole of every need for the tie's items, or else changes nothing.
-fn Planner.try_tie(edit self, job: Job, tie: Tie, reach: Reach) {
+// Replaces the whole of every need for the tie's items, or else changes nothing and returns a
+// greater length at which it might work.
+fn Planner.try_tie(edit self, job: Job, tie: Tie, length: Length) -> Length {
   proved require @is_sound(job)
   claim @is_sound(job) and every item: Text { @stock(item) == (old self).stock(item) }
   claim keeps_shares(old @supplies, @supplies, job.book, job.needs)
 
-  if @tried.has((tie, reach)) { return }
-  @tried.add((tie, reach))
-  members = job.members(tie) else return
-  if members.any(member => @tied_items.has(job.needs[member.need].item)) { return }
+  if @tried.get(tie) is some(turn) and turn > length { return turn }
+  @tried[tie] = endless
+  members = job.members(tie) else return endless
+  if members.any(member => @tied_items.has(job.needs[member.need].item)) { return endless }
 
   // What the members hold is released first, since the tie may need it.
   before = members.map(member => @supplies[member.need])
   @shelf.release(before)
-  var asked = Set<LinkId>()
-  drawn = job.draw_for(edit @shelf, members, reach, edit asked)
+  var asked = Set<LinkId>(), next: Length = endless
+  drawn = job.draw_for(edit @shelf, members, length, edit asked, edit next)
   if job.covers_all(members, drawn) {
     spec earlier = self
     @adopt(job, members, drawn)
     proof adopting_keeps_ties(earlier, self, job, tie, members, drawn)
     if before.any(supply => supply.holds_any(@awaited)) { @forget_tries() }
+    endless
   } else {
     @shelf.release(drawn)
     @shelf.reclaim(before)
     for id in asked {
       @awaited.extend(job.book.link(id).rule.to.map(part => part.item))
     }
+
+    @tried[tie] = next
+    next
   }
 }
 
@@ -164,7 +177,7 @@ fn Planner.settle(edit self, job: Job) {
 }
 
 fn Planner.forget_tries(edit self) {
-  @tried = Set()
+  @tried = Map()
   @awaited = Set()
 }
 

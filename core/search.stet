@@ -1,7 +1,11 @@
-// Finds stand-ins for one need, by a depth-first search of the rules.
+// Finds stand-ins for one need, by a depth-first search of the rules for each length of chain.
+//
+// Each step of a chain takes a call of `attempt`, `grow` and `follow`, so their frames set the
+// longest chain that fits on the stack. That's the reason for each `inline` and `no_inline` here.
 
 part turns
 
+import hint
 import ./length { Length, endless, one_longer }
 import ./rule { Amount, Quantity, Rule, less_takes_less }
 import ./rulebook { LinkId, Rulebook }
@@ -9,18 +13,19 @@ import ./spent { Spent }
 import ./supply { Shelf, Supply, Swap, empty_swap_holds_nothing, only_moved }
 import ./survey { Survey }
 
-// Whether a rule's parts have to be in stock, or may be replaced in turn. An item's rules are all
-// tried the first way before any is tried the second.
-pub type Reach = direct | chained
-
 pub type Search {
   pub readonly book: read Rulebook,
   pub readonly context: List<Text>,
-  // The survey that was made before the first chain was tried.
+  // The length of the chains that this round is for, and the least one that it has put off.
+  round: Length = 1,
+  next_round: Length = endless,
+  // The round's survey. The first round only looks at the shelf, so it has none.
   surveys: List<Survey> = [],
   // The items that the current chain is replacing, which it may not come back to.
   path: Set<Text> = Set(),
   spent: Spent = Spent(),
+  // Whether swaps are tried again even if they can't grow, since they may find better stand-ins.
+  is_trading: Bool = false,
   // Whether stock has been given back, so that asking for less might work.
   has_restocked: Bool = false,
   // The links whose parts have been looked for in stock. They're only noted if this is set.
@@ -29,14 +34,15 @@ pub type Search {
 
 pub fn Search.new(book: Rulebook, take context: List<Text>) -> Search { Search { book, context } }
 
-// Adds stand-ins to a supply by one link, until it covers `target` or they run out.
+// Adds stand-ins to a supply by one link, until it covers `target` or the chains of this length run
+// out. The first round is for a length of 1, and `end_round` gives each later one.
 pub fn Search.apply(
   edit self,
   edit shelf: Shelf,
   edit supply: Supply,
   id: LinkId,
   target: Quantity,
-  reach: Reach,
+  length: Length,
 ) {
   proved require supply.is_sound(@book, @context) and @book.replaces(id, supply.item)
   claim @has_same_rules(old self)
@@ -45,20 +51,21 @@ pub fn Search.apply(
   claim supply.from_stock == old supply.from_stock
   claim supply.total() <= max(target, (old supply).total())
 
-  if reach is :chained and @surveys.is_empty() {
-    @add_survey(Survey(self, shelf, supply, @book.links_from(supply.item)))
-  }
+  if length < @round { return }
 
-  @attempt(edit shelf, edit supply, id, target, reach)
+  // Only a swap from an earlier pass can be this long already.
+  @is_trading = supply.swap_by(id) is some(swap) and swap.gains.longest() >= length
+  next = @attempt(edit shelf, edit supply, id, target, length)
+  @next_round = min(@next_round, next)
   if not @has_restocked { return }
 
   // If a kit's parts share a stand-in, the first part may have taken all of it and starved the
   // rest, where asking for less would have worked. So see whether one more fits, and then bisect.
   var step = target - supply.covered()
-  if @retry(edit shelf, edit supply, id, min(step, 1), reach) {
+  if @retry(edit shelf, edit supply, id, min(step, 1), length) {
     while step > 1 {
       step = step.ceil_div(2)
-      _ = @retry(edit shelf, edit supply, id, min(step, target - supply.covered()), reach)
+      _ = @retry(edit shelf, edit supply, id, min(step, target - supply.covered()), length)
     }
   }
 
@@ -72,7 +79,7 @@ fn Search.retry(
   edit supply: Supply,
   id: LinkId,
   more: Quantity,
-  reach: Reach,
+  length: Length,
 ) -> Bool {
   proved require supply.is_sound(@book, @context) and @book.replaces(id, supply.item)
   claim @has_same_rules(old self)
@@ -83,7 +90,8 @@ fn Search.retry(
 
   before = supply.covered()
   @forget_spent()
-  @attempt(edit shelf, edit supply, id, before + more, reach)
+  next = @attempt(edit shelf, edit supply, id, before + more, length)
+  @next_round = min(@next_round, next)
   supply.covered() > before
 }
 
@@ -92,15 +100,16 @@ fn Search.forget_spent(edit self) {
   @has_restocked = false
 }
 
-// Asks a link for all that's missing at once, and keeps as much as it gives.
+// Asks a link for all that's missing at once, and keeps as much as it gives in `length` steps.
+// If that isn't enough, the result is the next length at which it might give more.
 fn Search.attempt(
   edit self,
   edit shelf: Shelf,
   edit supply: Supply,
   id: LinkId,
   target: Quantity,
-  reach: Reach,
-) {
+  length: Length,
+) -> Length {
   proved require supply.is_sound(@book, @context) and @book.replaces(id, supply.item)
   claim @has_same_rules(old self)
   claim supply.is_sound(@book, @context) and only_moved(old shelf, old supply, shelf, supply)
@@ -108,38 +117,34 @@ fn Search.attempt(
   claim supply.from_stock == old supply.from_stock
   claim supply.total() <= max(target, (old supply).total())
 
-  rule = @book.link(id).rule
-  if reach is :chained and (@spent.should_skip(id) or not rule.chaining.may_be_followed) { return }
-  if not @may_use(rule) { return }
   missing = target - supply.covered()
-  if missing <= 0 { return }
-  if edit @asked is some(asked) { asked.add(id) }
-  is_new = supply.swaps.all(swap => swap.link != id)
-  if is_new and @fewest_steps(shelf, rule) == endless { return }
+  if missing <= 0 { return endless }
+  turn = @turn_of(shelf, supply, id, length)
+  if turn > length or turn == endless { return turn }
 
   // An earlier use of the link is extended, so that its parts are only rounded up once.
-  var swap = supply.remove_swap(id) else Swap(id, rule)
+  var swap = supply.remove_swap(id) else Swap(id, @book.link(id).rule)
   wanted = swap.replaced + missing
   began = @spent.changes
   @path.add(supply.item)
 
-  // allow(may-not-terminate): each level adds an item to the path, which never has one twice.
-  @grow(edit shelf, edit swap, wanted, reach)
+  next = @grow(edit shelf, edit swap, wanted, length)
   _ = @path.swap_remove(supply.item)
-  if swap.replaced == wanted {
-    // There may be more where that came from, for the chains that looped back to this item.
-    @spent.note_change()
-  } else if reach is :chained {
-    @spent.add(id, began)
-  }
+  swap.gains.add(length, missing - (wanted - swap.replaced))
+  if swap.replaced < wanted { @spent.add(id, began, length, swap.replaced) }
 
   proof empty_swap_holds_nothing(swap, @book, @context)
   supply.add_swap(swap)
+  next
 }
 
-fn Search.grow(edit self, edit shelf: Shelf, edit swap: Swap, wanted: Quantity, reach: Reach) {
-  proved require swap.link < @book.links.size
-    and (reach is :direct or @book.links[swap.link].rule.chaining is :allowed)
+inline fn Search.grow(
+  edit self,
+  edit shelf: Shelf,
+  edit swap: Swap,
+  wanted: Quantity,
+  length: Length,
+) -> Length {
   proved require swap.is_sound(@book, @context)
   claim @has_same_rules(old self)
   claim swap.is_sound(@book, @context)
@@ -153,7 +158,7 @@ fn Search.grow(edit self, edit shelf: Shelf, edit swap: Swap, wanted: Quantity, 
   claim swap.replaced <= wanted
 
   rule = @book.link(swap.link).rule
-  var goal = wanted
+  var goal = wanted, next = endless
   for part in rule.to { goal = rule.covers(part, Int.max_value(), goal) }
 
   // Every part is drawn first, so that one part's stand-in can't take another part's stock.
@@ -181,9 +186,15 @@ fn Search.grow(edit self, edit shelf: Shelf, edit swap: Swap, wanted: Quantity, 
     invariant every done in 0..at { rule.due(rule.to[done], goal) <= swap.parts[done].total() }
 
     spec asked = goal
-    if reach is :chained {
-      @follow(edit shelf, edit swap.parts[at], Int(rule.takes(part, goal)))
+    due = Int(rule.takes(part, goal))
+    onward = if rule.chaining.may_be_followed {
+      // allow(may-not-terminate): each level has one step less to spend.
+      @follow(edit shelf, edit swap.parts[at], due, length - 1)
+    } else {
+      endless
     }
+
+    if swap.parts[at].covered() < due { next = one_longer(onward) }
 
     goal = rule.covers(part, swap.parts[at].covered(), goal)
     prove every other in rule.to { rule.due(other, goal) <= rule.due(other, asked) } by {
@@ -193,24 +204,40 @@ fn Search.grow(edit self, edit shelf: Shelf, edit swap: Swap, wanted: Quantity, 
 
   // The scarcest part decides how much is replaced.
   @trim_swap(edit shelf, edit swap, goal)
+  next
 }
 
-// Continues a chain, by replacing what is missing of a stand-in.
-fn Search.follow(edit self, edit shelf: Shelf, edit supply: Supply, target: Quantity) {
+// Continues a chain, by replacing what is missing of a stand-in, shortest chains first. If they run
+// out, the result is the next length after `longest` that might give more.
+fn Search.follow(
+  edit self,
+  edit shelf: Shelf,
+  edit supply: Supply,
+  target: Quantity,
+  longest: Length,
+) -> Length {
   proved require supply.continues_chain(@book)
   proved require supply.is_sound(@book, @context)
   claim @has_same_rules(old self)
   claim supply.is_sound(@book, @context) and only_moved(old shelf, old supply, shelf, supply)
   claim supply.continues_chain(@book)
 
-  for reach in Reach.all {
-    for id in @book.links_from(supply.item) {
-      if supply.covered() >= target { return }
-      if @book.link(id).rule.can_continue_chain() {
-        @attempt(edit shelf, edit supply, id, target, reach)
+  if supply.covered() >= target { return endless }
+  links = @book.links_after(supply.item)
+
+  // No chain has a length of 0, so that pass only finds out each link's first turn.
+  var turns = List.filled(links.size, 0), length = 0
+  while length <= longest and supply.covered() < target {
+    for at, id in links {
+      if turns[at] == length {
+        turns[at] = @attempt(edit shelf, edit supply, id, target, length)
       }
     }
+
+    length = turns.min() else endless
   }
+
+  length
 }
 
 // Makes a swap replace just this much, and gives back whatever its parts hold beyond that.
@@ -232,6 +259,7 @@ fn Search.trim_swap(edit self, edit shelf: Shelf, edit swap: Swap, replaced: Qua
   claim swap.replaced == replaced
 
   rule = @book.link(swap.link).rule
+  swap.gains.keep(replaced)
   swap.replaced = replaced
   for at, part in rule.to {
     proof less_takes_less(rule, part, swap.settled, replaced)
@@ -252,20 +280,24 @@ fn Search.trim(edit self, edit shelf: Shelf, edit supply: Supply, target: Quanti
 
   if supply.covered() <= target { return }
   @spent.note_change()
-  @trim_stand_ins(edit shelf, edit supply, target, :chained)
-  @trim_stand_ins(edit shelf, edit supply, target, :direct)
+  var length = endless
+  while length > 0 and supply.covered() > target {
+    length = supply.swaps.map(swap => swap.gains.longest(below: length)).max() else 0
+    @trim_stand_ins(edit shelf, edit supply, target, length)
+  }
+
   if supply.covered() > target { @has_restocked = true }
   shelf.put_back(edit supply, target)
 }
 
-// Gives back the excess of the stand-ins that take at least this reach, worst rank first. What's
-// settled is kept.
+// Gives back the excess of the stand-ins whose chains are at least this long, worst rank first.
+// What's settled is kept.
 fn Search.trim_stand_ins(
   edit self,
   edit shelf: Shelf,
   edit supply: Supply,
   target: Quantity,
-  reach: Reach,
+  length: Length,
 ) {
   proved require supply.continues_chain(@book) and supply.settled() <= target <= supply.total()
   proved require supply.is_sound(@book, @context)
@@ -273,7 +305,7 @@ fn Search.trim_stand_ins(
   claim supply.is_sound(@book, @context) and only_moved(old shelf, old supply, shelf, supply)
   claim supply.continues_chain(@book) and supply.swaps.size <= (old supply).swaps.size
   claim supply.total() >= target
-  claim reach is :chained
+  claim length > 0
     or supply.total() == target
     or every swap in supply.swaps { swap.replaced == swap.settled }
 
@@ -282,13 +314,13 @@ fn Search.trim_stand_ins(
     invariant at <= supply.swaps.size <= (old supply).swaps.size
       and excess == supply.total() - target
       and excess >= 0
-    invariant reach is :chained
+    invariant length > 0
       or excess == 0
       or every done in supply.swaps[at..] { done.replaced == done.settled }
 
     edit swap = supply.swaps[at]
-    kept = max(swap.settled, if reach is :chained { @replaced_directly(swap) } else { 0 })
-    cut = min(excess, swap.replaced - kept)
+    kept = max(swap.settled, swap.gains.shorter_than(length))
+    cut: Quantity = min(excess, swap.replaced - kept)
     if cut == 0 { continue }
     spec rule = @book.links[swap.link].rule
     prove every part in rule.to {
@@ -302,19 +334,6 @@ fn Search.trim_stand_ins(
     proof empty_swap_holds_nothing(swap, @book, @context)
     if swap.replaced == 0 { _ = supply.swaps.remove(at) }
   }
-}
-
-// Returns how much a swap would replace if none of its parts had stand-ins.
-fn Search.replaced_directly(self, swap: Swap) -> Quantity {
-  claim result <= swap.replaced
-
-  rule = @book.link(swap.link).rule
-  var replaced = swap.replaced
-  for at, part in rule.to {
-    replaced = rule.covers(part, swap.parts[at].from_stock, replaced)
-  }
-
-  replaced
 }
 
 pub spec fn Search.has_same_rules(self, other: Search) -> Bool {

@@ -1,6 +1,8 @@
 // Remembers which links' chains have run out. Skipping those keeps the search from walking every
 // path through a family of parts that all replace each other.
 
+import ./length { Length }
+import ./rule { Quantity }
 import ./rulebook { LinkId }
 
 // A link that ran out may work later, but trying it every time can take exponential time. So the
@@ -11,24 +13,40 @@ const spare_repeats = 200
 pub type Spent {
   // Counts the events that could let a spent link work. Any of them puts every link in doubt.
   pub readonly changes: Size = 0,
-  // For each link that has run out, what `changes` was when that attempt began.
-  links: Map<LinkId, Size> = Map(),
-  // How many times a link has run out that had done so before.
+  // The latest failure of each link that has run out.
+  links: Map<LinkId, Failure> = Map(),
+  // How many times a link has run out again after a change.
   repeats: Size = 0,
+}
+
+data Failure {
+  // What `changes` was when the attempt began.
+  began: Size,
+  length: Length,
+  // How much that use of the link had replaced. Another may have been rounded up further.
+  replaced: Quantity,
 }
 
 pub fn Spent.new() -> Spent { Spent {} }
 
-pub fn Spent.should_skip(self, id: LinkId) -> Bool {
-  began = @links.get(id) else return false
-  began == @changes or @repeats >= spare_repeats + @links.size
+// Returns the least length at which a use of the link, which has replaced this much, isn't known to
+// run out.
+pub fn Spent.turn_of(self, id: LinkId, replaced: Quantity) -> Length {
+  failure = @links.get(id) else return 1
+  applies = failure.began == @changes and (replaced == 0 or replaced == failure.replaced)
+  if applies { failure.length + 1 } else { 1 }
+}
+
+// Whether the link has to be skipped, even though it might work.
+pub fn Spent.is_barred(self, id: LinkId) -> Bool {
+  @repeats >= spare_repeats + @links.size and @links.has(id)
 }
 
 // A change during the attempt counts too, since a link that gave stock back may work if it's asked
 // for less.
-pub fn Spent.add(edit self, id: LinkId, began: Size) {
-  if @links.has(id) { @repeats += 1 }
-  @links[id] = began
+pub fn Spent.add(edit self, id: LinkId, began: Size, length: Length, replaced: Quantity) {
+  if @links.get(id) is some(last) and last.began != @changes { @repeats += 1 }
+  @links[id] = Failure { began, length, replaced }
 }
 
 pub fn Spent.note_change(edit self) { @changes += 1 }

@@ -1,5 +1,6 @@
 // What has been set aside for an item, and the stock that it was drawn from.
 
+import ./gains { Gains }
 import ./rule { Quantity, Rule }
 import ./rulebook { LinkId, Rulebook }
 
@@ -13,6 +14,8 @@ pub data Swap {
   parts: List<Supply>,
   // How much of `replaced` may no longer be traded for a better stand-in.
   settled: Quantity = 0,
+  // How much of `replaced` was found at each length.
+  gains: Gains = Gains(),
 } where settled <= replaced
 
 pub fn Swap.new(link: LinkId, rule: Rule) -> Swap {
@@ -58,6 +61,10 @@ fn Swap.settle(edit self, book: ProofOnly<Rulebook>, context: ProofOnly<[Text]>)
 
   @settled = @replaced
   for edit part in @parts { part.settle(book, context) }
+}
+
+pub fn Supply.swap_by(self, link: LinkId) -> read Swap? {
+  @swaps.first_where(swap => swap.link == link)
 }
 
 pub fn Supply.remove_swap(edit self, link: LinkId) -> Swap? {

@@ -1,7 +1,8 @@
 // Measures how far each item is from stock, so that the search only enters chains that can get
-// there. It works breadth first and without recursion, so dead ends cost no stack.
+// there in time. It works breadth first and without recursion, so dead ends cost no stack.
 
 import ./length { Length, endless }
+import ./rule { Quantity }
 import ./rulebook { LinkId }
 import ./search { Search }
 import ./supply { Shelf, Supply }
@@ -17,6 +18,9 @@ pub type Survey {
   // How many of the items have had their own links looked at.
   explored: Size = 0,
   ways: List<Way> = [],
+  // For each link with an uneven ratio, how much each of the supply's uses of it has replaced.
+  // Rounding up may have left those with enough for more.
+  rounded: Map<LinkId, List<Quantity>> = Map(),
 }
 
 data Item {
@@ -33,6 +37,7 @@ data Way { place: Size, lacking: Size }
 // Surveys the chains that could add to a supply, starting with these links.
 pub fn Survey.new(search: Search, shelf: Shelf, supply: Supply, first: [LinkId]) -> Survey {
   var survey = Survey {}
+  survey.note_rounded(search, supply)
   _ = survey.place_of(supply.item)
   for id in first { survey.add_link(search, shelf, id) }
   survey.explored = 1
@@ -47,6 +52,9 @@ pub fn Survey.length_from(self, item: Str) -> Length {
   @items[place].length
 }
 
+// A chain replaces a different item at each step.
+pub fn Survey.longest_chain(self) -> Length { @items.size }
+
 fn Survey.explore_next(edit self, search: Search, shelf: Shelf) {
   for id in search.book.links_after(@items[@explored].name) { @add_link(search, shelf, id) }
   @explored += 1
@@ -59,7 +67,9 @@ fn Survey.add_link(edit self, search: Search, shelf: Shelf, id: LinkId) {
   @links.push(id)
   var lacking = 0
   for part in rule.to {
-    is_at_hand = search.is_at_hand(shelf, rule, part)
+    is_at_hand = search.is_at_hand(shelf, rule, part, 0)
+      or (@rounded.get(id) is some(uses)
+        and uses.any(use => search.is_at_hand(shelf, rule, part, use)))
     if not is_at_hand { lacking += 1 }
 
     // A part that's at hand can run out, so what's behind it is surveyed too.
@@ -94,5 +104,16 @@ fn Survey.measure(edit self) {
     }
 
     length += 1
+  }
+}
+
+fn Survey.note_rounded(edit self, search: Search, supply: Supply) {
+  for swap in supply.swaps {
+    if search.book.link(swap.link).rule.from.quantity > 1 {
+      @rounded.get_or_insert(swap.link, []).push(swap.replaced)
+    }
+
+    // allow(may-not-terminate): each level is one step further down a finite tree of supplies.
+    for part in swap.parts { @note_rounded(search, part) }
   }
 }

@@ -1,12 +1,64 @@
-// Decides which links are worth a turn, so that the search skips those that can't reach stock.
+// Decides at what length each link has its turn. The search works in rounds, one for each length
+// that might find something, and skips the links that can't reach stock in that many steps.
 
 part of search
 
-// Returns the fewest steps in which the rule could replace anything.
-fn Search.fewest_steps(self, shelf: Shelf, rule: Rule) -> Length {
+// Ends the round for chains of this length, which tried these links and left the supply short.
+// Returns the length of the next one, and prepares for it unless that's more than `longest`.
+pub fn Search.end_round(
+  edit self,
+  shelf: Shelf,
+  supply: Supply,
+  links: [LinkId],
+  length: Length,
+  longest: Length = endless,
+) -> Length {
+  claim @has_same_rules(old self)
+
+  if length < @round { return @round }
+  @round = replace(edit @next_round, endless)
+  if @surveys.pop() is some(survey) and length >= survey.longest_chain() { @round = endless }
+  if @round == endless or @round > longest { return @round }
+  @forget_spent()
+  survey = Survey(self, shelf, supply, links)
+  @round = max(@round, survey.length_from(supply.item))
+  @add_survey(survey)
+
+  // A swap from an earlier pass has a turn at its own length, to trade for stock that was freed.
+  for swap in supply.swaps {
+    if swap.gains.longest() > length { @round = min(@round, swap.gains.longest()) }
+  }
+
+  @round
+}
+
+// Returns the least length at which a link might add to a supply. The link is tried now unless
+// that's more than `length`.
+fn Search.turn_of(edit self, shelf: Shelf, supply: Supply, id: LinkId, length: Length) -> Length {
+  claim @has_same_rules(old self)
+  claim result == endless or @book.link(id).rule.is_allowed_in(@context)
+
+  hint.no_inline()
+  rule = @book.link(id).rule
+  if not @may_use(rule) { return endless }
+  if edit @asked is some(asked) { asked.add(id) }
+
+  // What's left from rounding up is written off with the first scraps.
+  held = supply.swap_by(id)
+  replaced = held?.replaced else 0
+  var turn = @fewest_steps(shelf, rule, replaced)
+  if @is_trading and held is some(swap) { turn = min(turn, swap.gains.longest()) }
+  turn = max(turn, @spent.turn_of(id, replaced))
+  if 1 < length and turn <= length and @spent.is_barred(id) { return endless }
+
+  turn
+}
+
+// Returns the fewest steps in which a use of the rule could replace one more than this.
+fn Search.fewest_steps(self, shelf: Shelf, rule: Rule, replaced: Quantity) -> Length {
   var steps = 1
   for part in rule.to {
-    if @is_at_hand(shelf, rule, part) { continue }
+    if @is_at_hand(shelf, rule, part, replaced) { continue }
     if not rule.chaining.may_be_followed { return endless }
     steps = max(steps, one_longer(@surveys.last()?.length_from(part.item) else 1))
   }
@@ -18,9 +70,11 @@ pub fn Search.may_use(self, rule: Rule) -> Bool {
   rule.suits(@context) and not rule.to.any(part => @path.has(part.item))
 }
 
-// Whether a part's own stock is enough for the rule to replace anything.
-pub fn Search.is_at_hand(self, shelf: Shelf, rule: Rule, part: Amount) -> Bool {
-  rule.takes(part, 1) <= shelf.left(part.item)
+// Whether a part's own stock is enough for a use of the rule to replace one more than this.
+pub fn Search.is_at_hand(self, shelf: Shelf, rule: Rule, part: Amount, replaced: Quantity) -> Bool {
+  left = shelf.left(part.item)
+  more = replaced.checked_add(1) else return false
+  rule.takes(part, more) - rule.takes(part, replaced) <= left
 }
 
 fn Search.add_survey(edit self, take survey: Survey) {

@@ -69,11 +69,10 @@ test "a chain that an incomplete kit gave up serves the next rule" {
 }
 
 test "a chain that an incomplete kit gave up keeps its rank, deep in another chain" {
-  texts = ["top > 2 a", "a > b, z", "a > c", "a > w", "c > b", "b > d", "d > e", "w > v"]
-  rules = texts.map(text => rule(text))
+  rules = rules_of("top > 2 a; a > b, z; a > c; a > w; c > b; b > d; d > e; w > t; t > u; u > v")
   expect revised(rules, "top", each("e, v", "e, 9 v"))
     == "1 e for 1 d [d>e] for 1 b [b>d] for 1 c [c>b] for 1 a [a>c] for 1 top [top>a]; "
-      + "1 v for 1 w [w>v] for 1 a [a>w] for 1 top [top>a]"
+      + "1 v for 1 u [u>v] for 1 t [t>u] for 1 w [w>t] for 1 a [a>w] for 1 top [top>a]"
 }
 
 test "a chain that looped back for one part of a kit can serve another part" {

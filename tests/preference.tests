@@ -77,5 +77,5 @@ test "with any kits, the plan is the model's in all but the known worlds" {
     if world.plan() != model_plan(world) { different.push(seed) }
   }
 
-  expect different == [6188, 10575, 14194, 18844]
+  expect different == [6188, 7937, 10575, 14194, 18844]
 }

@@ -38,6 +38,12 @@ test "a part of a long kit takes its own shortest chain, and gives back its long
       + "3 v for 3 u [u>v] for 3 t [t>u] for 3 s [s>t] for 3 z [z>s] for 3 a [a>b]; short 6 a"
 }
 
+test "what a short chain rounded up can serve a longer one" {
+  expect revised(rules_of("a > b, z; 2 b > c; z > y; y > w"), "2 a", "c, z, w")
+    == "1 c for 2 b [b>c] for 2 a [a>b]; 1 z for 2 a [a>b]; "
+      + "1 w for 1 y [y>w] for 1 z [z>y] for 2 a [a>b]"
+}
+
 test "a tie is as long as the longest chain of its needs" {
   tie = rules_of("a > x; b > y").map(one => Rule { ..one, tie: "pair" })
   rules = tie + rules_of("y > m; m > n; p > q") + [ranked("a > p", 1)]

@@ -118,6 +118,11 @@ test "a stand-in that a kit gives up for freed stock can serve an earlier need, 
   expect shortages(trade + [tied("i > d"), tied("k > y")], "i, k, p, 2 j, q, b, d", stock) == "1 j"
 }
 
+test "a kit that's deep in a chain can trade for freed stock too" {
+  rules = trade + [rule("i > d"), rule("top > mid"), rule("mid > j")]
+  expect shortages(rules, "i, p, 2 top, q, b, d", "b, d, z, 9 new") == "1 top"
+}
+
 test "a stand-in that's given up in a second round of trades isn't left unused" {
   // Once j has given up d, k takes it in place of e, which i could use.
   rules = trade
