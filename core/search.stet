@@ -9,6 +9,7 @@ import hint
 import ./length { Length, endless, one_longer }
 import ./rule { Amount, Quantity, Rule, less_takes_less }
 import ./rulebook { LinkId, Rulebook }
+import ./scraps { Scraps }
 import ./spent { Spent }
 import ./supply { Shelf, Supply, Swap, empty_swap_holds_nothing, only_moved }
 import ./survey { Survey }
@@ -24,6 +25,9 @@ pub type Search {
   // The items that the current chain is replacing, which it may not come back to.
   path: Set<Text> = Set(),
   spent: Spent = Spent(),
+  // Whether this round has skipped a link that might have worked.
+  has_barred: Bool = false,
+  pub readonly scraps: Scraps = Scraps(),
   // Whether swaps are tried again even if they can't grow, since they may find better stand-ins.
   is_trading: Bool = false,
   // Whether stock has been given back, so that asking for less might work.
@@ -172,6 +176,7 @@ inline fn Search.grow(
     }
 
     shelf.draw(edit swap.parts[at], Int(rule.takes(part, goal)))
+    if swap.parts[at].from_stock > 0 { @scraps.note_left(part.item, shelf.left(part.item)) }
   }
 
   for at, part in rule.to {

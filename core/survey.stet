@@ -37,7 +37,7 @@ data Way { place: Size, lacking: Size }
 // Surveys the chains that could add to a supply, starting with these links.
 pub fn Survey.new(search: Search, shelf: Shelf, supply: Supply, first: [LinkId]) -> Survey {
   var survey = Survey {}
-  survey.note_rounded(search, supply)
+  if not search.scraps.has_written_off { survey.note_rounded(search, supply) }
   _ = survey.place_of(supply.item)
   for id in first { survey.add_link(search, shelf, id) }
   survey.explored = 1

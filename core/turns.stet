@@ -17,9 +17,18 @@ pub fn Search.end_round(
 
   if length < @round { return @round }
   @round = replace(edit @next_round, endless)
-  if @surveys.pop() is some(survey) and length >= survey.longest_chain() { @round = endless }
+  if @surveys.pop() is some(survey) {
+    if length >= survey.longest_chain() { @round = endless }
+
+    // The links that were barred may be the way to plentiful stock, so they need another round.
+    if replace(edit @has_barred, false) and @scraps.write_off(@book, survey.links, shelf) {
+      @round = length + 1
+    }
+  }
+
   if @round == endless or @round > longest { return @round }
   @forget_spent()
+  @scraps.begin_round()
   survey = Survey(self, shelf, supply, links)
   @round = max(@round, survey.length_from(supply.item))
   @add_survey(survey)
@@ -44,12 +53,15 @@ fn Search.turn_of(edit self, shelf: Shelf, supply: Supply, id: LinkId, length: L
   if edit @asked is some(asked) { asked.add(id) }
 
   // What's left from rounding up is written off with the first scraps.
-  held = supply.swap_by(id)
+  held = if @scraps.has_written_off { none } else { supply.swap_by(id) }
   replaced = held?.replaced else 0
   var turn = @fewest_steps(shelf, rule, replaced)
   if @is_trading and held is some(swap) { turn = min(turn, swap.gains.longest()) }
   turn = max(turn, @spent.turn_of(id, replaced))
-  if 1 < length and turn <= length and @spent.is_barred(id) { return endless }
+  if 1 < length and turn <= length and @spent.is_barred(id) {
+    @has_barred = true
+    return endless
+  }
 
   turn
 }
@@ -72,7 +84,7 @@ pub fn Search.may_use(self, rule: Rule) -> Bool {
 
 // Whether a part's own stock is enough for a use of the rule to replace one more than this.
 pub fn Search.is_at_hand(self, shelf: Shelf, rule: Rule, part: Amount, replaced: Quantity) -> Bool {
-  left = shelf.left(part.item)
+  left = if @scraps.is_written_off(part.item) { 0 } else { shelf.left(part.item) }
   more = replaced.checked_add(1) else return false
   rule.takes(part, more) - rule.takes(part, replaced) <= left
 }
