@@ -25,7 +25,9 @@ pub type Survey {
 
 data Item {
   name: Text,
-  // How many steps it takes to find a stand-in for it.
+  // How many steps it is from the item that the survey began with.
+  depth: Length,
+  // How many more it takes to find a stand-in for it.
   length: Length = endless,
   // The positions of the ways that lack this item.
   lacked_by: List<Size> = [],
@@ -34,17 +36,38 @@ data Item {
 // A way to replace the item at `place`, once this many of its parts have stand-ins of their own.
 data Way { place: Size, lacking: Size }
 
-// Surveys the chains that could add to a supply, starting with these links.
-pub fn Survey.new(search: Search, shelf: Shelf, supply: Supply, first: [LinkId]) -> Survey {
+// Surveys the chains that could add to a supply, starting with these links, to this depth or more.
+pub fn Survey.new(
+  search: Search,
+  shelf: Shelf,
+  supply: Supply,
+  first: [LinkId],
+  depth: Length,
+) -> Survey {
   var survey = Survey {}
   if not search.scraps.has_written_off { survey.note_rounded(search, supply) }
-  _ = survey.place_of(supply.item)
+  _ = survey.place_of(supply.item, depth: 0)
   for id in first { survey.add_link(search, shelf, id) }
   survey.explored = 1
-  while survey.explored < survey.items.size { survey.explore_next(search, shelf) }
-  survey.measure()
+  while survey.depth() < depth { survey.explore_next(search, shelf) }
+  survey.widen(search, shelf)
   survey
 }
+
+// Goes on until it finds a chain to stock, or that there's none. Stock is usually near, so it
+// leaves out most of a large web. But it doubles at least once, or a long chain could take a round
+// for each step.
+fn Survey.widen(edit self, search: Search, shelf: Shelf) {
+  loop {
+    size = @links.size
+    while @depth() != endless and @links.size <= 2 * size { @explore_next(search, shelf) }
+    @measure()
+    if @items[0].length <= @depth() { break }
+  }
+}
+
+// Every chain that's no longer than this has been looked at.
+fn Survey.depth(self) -> Length { @items.get(@explored)?.depth else endless }
 
 // Returns the fewest steps in which a stand-in for the item could be found.
 pub fn Survey.length_from(self, item: Str) -> Length {
@@ -53,7 +76,9 @@ pub fn Survey.length_from(self, item: Str) -> Length {
 }
 
 // A chain replaces a different item at each step.
-pub fn Survey.longest_chain(self) -> Length { @items.size }
+pub fn Survey.longest_chain(self) -> Length {
+  if @depth() == endless { @items.size } else { endless }
+}
 
 fn Survey.explore_next(edit self, search: Search, shelf: Shelf) {
   for id in search.book.links_after(@items[@explored].name) { @add_link(search, shelf, id) }
@@ -74,7 +99,7 @@ fn Survey.add_link(edit self, search: Search, shelf: Shelf, id: LinkId) {
 
     // A part that's at hand can run out, so what's behind it is surveyed too.
     if rule.chaining.may_be_followed {
-      at = @place_of(part.item)
+      at = @place_of(part.item, @items[@explored].depth + 1)
       if not is_at_hand { @items[at].lacked_by.push(@ways.size) }
     }
   }
@@ -82,9 +107,9 @@ fn Survey.add_link(edit self, search: Search, shelf: Shelf, id: LinkId) {
   @ways.push(Way { place: @explored, lacking })
 }
 
-fn Survey.place_of(edit self, item: Str) -> Size {
+fn Survey.place_of(edit self, item: Str, depth: Length) -> Size {
   place = @places.get_or_insert(item, @items.size)
-  if place == @items.size { @items.push(Item { name: item }) }
+  if place == @items.size { @items.push(Item { name: item, depth }) }
   place
 }
 
@@ -92,6 +117,13 @@ fn Survey.place_of(edit self, item: Str) -> Size {
 fn Survey.measure(edit self) {
   var lacking = @ways.map(way => way.lacking), length = 1
   var reached = @ways.filter(way => way.lacking == 0).map(way => way.place)
+  for place, edit item in @items {
+    item.length = endless
+
+    // An item that hasn't been explored may be only a step from stock.
+    if place >= @explored { reached.push(place) }
+  }
+
   while not reached.is_empty() {
     for place in replace(edit reached, []) {
       edit item = @items[place]

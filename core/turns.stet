@@ -29,7 +29,7 @@ pub fn Search.end_round(
   if @round == endless or @round > longest { return @round }
   @forget_spent()
   @scraps.begin_round()
-  survey = Survey(self, shelf, supply, links)
+  survey = Survey(self, shelf, supply, links, @round)
   @round = max(@round, survey.length_from(supply.item))
   @add_survey(survey)
 

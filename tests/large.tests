@@ -70,6 +70,14 @@ test "a chain may be thousands of steps long" {
   expect plan.lines.map(line => (line.quantity, line.chain.size)) == [(3, 5_000)]
 }
 
+test "needs with stock nearby don't each look at the whole of a long chain" {
+  book = Rulebook(List.filled_by(50_000, i => rule("p{i} > p{i + 1}")))
+  needs = List.filled_by(5_000, at => Need("p{at * 10}", 1))
+  stock: Map<Text, Quantity> = Map.of_pairs(List.filled_by(5_000, at => ("p{at * 10 + 4}", 1)))
+  plan = standin.plan(book, needs, [], stock)
+  expect plan.lines.map(line => line.chain.size) == List.filled(5_000, 4)
+}
+
 test "a tie over thousands of needs turns on its last unit" {
   book = Rulebook([Rule { ..rule("a > x"), tie: "pair" }, Rule { ..rule("b > y"), tie: "pair" }])
   needs = List.filled(10_000, Need("a", 1)) + List.filled(10_000, Need("b", 1))
