@@ -20,7 +20,8 @@ pub type Search {
   // The length of the chains that this round is for, and the least one that it has put off.
   round: Length = 1,
   next_round: Length = endless,
-  // The round's survey. The first round only looks at the shelf, so it has none.
+  // The round's survey, and then any that parts of the current chain have made. The first round
+  // only looks at the shelf, so it has none.
   surveys: List<Survey> = [],
   // The items that the current chain is replacing, which it may not come back to.
   path: Set<Text> = Set(),
@@ -229,10 +230,17 @@ fn Search.follow(
 
   if supply.covered() >= target { return endless }
   links = @book.links_after(supply.item)
+  surveys = @surveys.size
 
   // No chain has a length of 0, so that pass only finds out each link's first turn.
-  var turns = List.filled(links.size, 0), length = 0
+  var turns = List.filled(links.size, 0), length = 0, failures = @spent.failures
   while length <= longest and supply.covered() < target {
+    if @is_survey_stale(failures) {
+      @surveys.truncate(surveys)
+      @survey_part(shelf, supply, links, longest)
+      failures = @spent.failures
+    }
+
     for at, id in links {
       if turns[at] == length {
         turns[at] = @attempt(edit shelf, edit supply, id, target, length)
@@ -242,6 +250,7 @@ fn Search.follow(
     length = turns.min() else endless
   }
 
+  @surveys.truncate(surveys)
   length
 }
 

@@ -13,6 +13,7 @@ const spare_repeats = 200
 pub type Spent {
   // Counts the events that could let a spent link work. Any of them puts every link in doubt.
   pub readonly changes: Size = 0,
+  pub readonly failures: Size = 0,
   // The latest failure of each link that has run out.
   links: Map<LinkId, Failure> = Map(),
   // How many times a link has run out again after a change.
@@ -45,6 +46,7 @@ pub fn Spent.is_barred(self, id: LinkId) -> Bool {
 // A change during the attempt counts too, since a link that gave stock back may work if it's asked
 // for less.
 pub fn Spent.add(edit self, id: LinkId, began: Size, length: Length, replaced: Quantity) {
+  @failures += 1
   if @links.get(id) is some(last) and last.began != @changes { @repeats += 1 }
   @links[id] = Failure { began, length, replaced }
 }

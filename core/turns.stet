@@ -89,6 +89,20 @@ pub fn Search.is_at_hand(self, shelf: Shelf, rule: Rule, part: Amount, replaced:
   rule.takes(part, more) - rule.takes(part, replaced) <= left
 }
 
+// A survey goes out of date as stock is drawn. So a part that has seen many failures gets a survey
+// of its own, which leaves out what's held and where the chain has been. Waiting for those failures
+// keeps surveys from taking most of the time.
+fn Search.is_survey_stale(self, since_failures: Size) -> Bool {
+  @surveys.last() is some(survey) and (@spent.failures - since_failures) * 4 > survey.links.size
+}
+
+fn Search.survey_part(edit self, shelf: Shelf, supply: Supply, links: [LinkId], depth: Length) {
+  claim @has_same_rules(old self)
+
+  hint.no_inline()
+  @add_survey(Survey(self, shelf, supply, links, depth))
+}
+
 fn Search.add_survey(edit self, take survey: Survey) {
   claim @has_same_rules(old self)
 

@@ -1,7 +1,7 @@
 // Inputs on which a careless search would take exponential or quadratic time.
 
 import standin { Need, Quantity, Rule, Rulebook }
-import ./shorthand { needs_of, revised, rule, stock_of }
+import ./shorthand { needs_of, revised, rule, stock_of, summary }
 
 test "scraps in a family of parts don't make the search try every path" {
   var rules = List<Rule>(), scraps = List<Text>()
@@ -76,6 +76,14 @@ test "needs with stock nearby don't each look at the whole of a long chain" {
   stock: Map<Text, Quantity> = Map.of_pairs(List.filled_by(5_000, at => ("p{at * 10 + 4}", 1)))
   plan = standin.plan(book, needs, [], stock)
   expect plan.lines.map(line => line.chain.size) == List.filled(5_000, 4)
+}
+
+test "a scrap that a part has used up doesn't cost a round for each step of a long chain" {
+  chain = List.filled_by(20_000, i => Rule { ..rule("p{i} > p{i + 1}"), two_way: true })
+  book = Rulebook(chain + [rule(each("top > 5 p0", "top > p0, p5"))])
+  expect summary(standin.plan(book, needs_of("top"), [], stock_of("p3"))) == "short 1 top"
+  plan = standin.plan(book, needs_of("top"), [], stock_of("p3, 999 p20000"))
+  expect plan.lines.map(line => line.item) == ["p3", "p20000"]
 }
 
 test "a tie over thousands of needs turns on its last unit" {
