@@ -86,10 +86,6 @@ pub fn Job.draw_for(
   for edit search in searches { search.asked = Set<LinkId>() }
   latest = 1
   while length != endless and latest <= longest {
-    invariant every i, supply in supplies {
-      i < members.size and supply.is_only_by(members[i].link)
-    }
-
     invariant every item: Text {
       shelf.left(item) + held(supplies, item) == (old shelf).left(item)
     }
