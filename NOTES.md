@@ -1,9 +1,13 @@
 # Notes
 
 ## Open questions about the spec
-- **How much is "more than any plan could use"?** It's taken to be more than the rules could call for
-  if every other item were unlimited. So 999 r isn't plentiful beside a rule such as `a > 5000 r + z`,
-  however little z there is.
+- **How much is "more than any plan could use"?** It's taken to be more than the rules could call
+  for if every other item were unlimited. So 999 r isn't plentiful beside a rule such as
+  `a > 5000 r + z`, however little z there is.
+- **Does "no limit on length" go beyond the stack?** It's taken to mean that no chain is passed over
+  for being long. Following one of about 130,000 steps to stock still panics, as README.md says. The
+  alternative is to rewrite the search and the writing of lines, and their proofs, without
+  recursion.
 
 ## Rules that must always hold
 1. A one-way substitution is never used backward.
@@ -33,11 +37,13 @@ The owner has settled these:
 
 These are the package's own:
 - A rule that would call for more of a part than an Int holds replaces only as much as fits.
-- Each need is rounded up by itself. What a batch could cover beyond one need isn't given to another.
+- Each need is rounded up by itself. What a batch could cover beyond one need isn't given to
+  another.
+- A plan's lines for one need are in the order of their rules' ranks, and not of their lengths.
 - A chain never comes back to an item that it has already replaced.
 - Once a tie has replaced an item, no other tie that includes that item is made.
 - A tie that failed has another turn, at the next of its needs that's short, once a second tie has
   freed stock that it could use.
-- A need that's still short may trade a stand-in for a better one that a tie has freed. What it gives
-  up is offered to the whole list. After a second round of such trades, every need keeps the
+- A need that's still short may trade a stand-in for a better one that a tie has freed. What it
+  gives up is offered to the whole list. After a second round of such trades, every need keeps the
   stand-ins that it has, so that planning ends.

@@ -61,7 +61,8 @@ tie. One rulebook serves any number of plans.
 
 `plan(book, needs, context, stock)` returns:
 - `lines`, the revised list. Each has an `item`, a `quantity`, the position of the `need` that it
-  serves, and a `chain` of steps from the needed item, each with `rule`, `from`, `to` and `is_backward`.
+  serves, and a `chain` of steps from the needed item, each with `rule`, `from`, `to` and
+  `is_backward`.
 - `shortages`, with the `need`, `item` and `quantity` that nothing covers.
 - `leftover`, the stock that remains.
 
@@ -69,28 +70,58 @@ A need can add tags of its own to the context, as in `Need("butter", 90, ["pastr
 
 It chooses like this:
 1. Every need takes its own item from stock, before anything is used as a stand-in.
-2. In the list's order, each need that's still short takes stand-ins that are in stock, by rank, and
-   then stand-ins that have to be replaced in turn, by rank. One need may use several.
-3. A tie takes its turn when one of its rules comes up. It replaces the whole of every need for its
-   items, even what is in stock. If it can't, or one of its items isn't on the list, it's left alone.
-   A tied rule may start a chain, but never continues one.
+2. In the list's order, each need that's still short takes what is one step away, then what is two
+   steps away, and so on, until it's covered. One need may mix several chains, of any lengths.
+3. Among chains of one length, the first step's rank and place among the rules decide, then the
+   second step's, and so on.
+4. A kit is as long as the longest chain of its parts. Each part takes its own stock, and then its
+   shortest chains.
+5. A tie is as long as the longest chain of its needs, and has its turn at that length, when one of
+   its rules comes up. It replaces the whole of every need for its items, even what is in stock. If
+   it can't, or one of its items isn't on the list, it's left alone.
 
-This follows your priorities, and isn't an optimizer: a need doesn't give up its best stand-in to
-help a later one, so list the important needs first. Nor does one part of a kit give way to another,
-so a shortage doesn't always mean that no plan exists. [NOTES.md](NOTES.md) has the cases.
+You're never short of something that allowed, untied rules could cover from plentiful items alone,
+whatever scraps of other items there are. Plentiful means more than any plan could use. Where every
+item is plentiful or out of stock, no untied need gets a longer chain than it has to.
 
-Time depends on how many rules a short need can reach. With 270,000 rules in families of ten items,
-50,000 needs took about 2 seconds. With 3,000 random rules and kits all looping into each other, 500
-needs took 15 to 20. Ties add to that, since the needs that are still short are searched again after
-one is made.
+## Limits
+
+A plan follows your priorities, and isn't an optimizer. So where stock is scarce, a shortage doesn't
+always mean that no plan exists:
+- No need gives up a stand-in for a later one, so list the important needs first. Stock that a tie
+  frees goes to later needs first, and then to earlier short ones.
+- A kit's parts, like a tie's needs, choose in order. With `a > b + c`, `b > x`, `b > y` and
+  `c > x`, one x and one y don't make an a, since b takes the x.
+- Inside a chain, a kit is asked for all that's missing, so its first part can starve the rest. With
+  `top > 2 a`, `a > b + c`, `b > d`, `c > d`, `a > e` and `e > f`, two d and an f don't make a top.
+- Where many kits or uneven ratios lead into each other, there can be too many ways to combine the
+  scraps. The search then stops looking for the smallest, for that need. So the need may get a
+  longer chain, or be short of what those scraps could have covered. The plan doesn't say when that
+  happens.
+
+The rules themselves can't say everything:
+- A tie binds only the list's own needs. Its rules may start a chain but never continue one, and an
+  item that it replaced may still be a stand-in or part of a kit. It never replaces part of a need.
+- A context is only tags, so it can't cap how much is replaced.
+
+Time depends on how many rules a short need can reach before it finds stock. With 270,000 rules in
+families of ten items, 50,000 needs took under half a second, and so did one chain of 100,000 steps.
+With 3,000 random rules and kits all looping into each other, 500 needs took up to 2 seconds. Ties
+add to that, since the needs that are still short are searched again after one is made.
 
 Some unusual rules cost much more, so don't plan with rules from someone you don't trust:
 - Time is quadratic in the stand-ins that one need uses, and in ties that each wait for stock from
-  the next. 20,000 such stand-ins took 2 seconds, and 2,000 such ties took 9.
+  the next. 20,000 such stand-ins took 1 second, and 2,000 such ties took 5.
+- Each length at which a need finds some stock takes a search of its own. A chain of 1,000 steps
+  with stock at every one took 1 second. It's worse if that stock is too little to use: 2,000 steps
+  with a useless scrap beside each took about 20 seconds, and gathering one unit from 300 steps took
+  about 10.
 - Where two parts of a kit lead to the same next kit, the chains double at each level, for as long
-  as the stock lasts. 22 such levels took 9 seconds, even though the need ended up short.
-- The search is recursive, and panics if it gets about 125,000 steps deep. It can do so in a large
-  web of rules, even if there's a short chain to stock.
+  as the stock lasts. 22 such levels took 17 seconds, even though the need ended up short.
+- No limit is set on a chain's length, but following one is recursive. With a program's default
+  stack, it panics at about 130,000 steps, and `stet build --stack` gives it more. That only happens
+  where a need is still short after every shorter chain, and there's stock that far away. Rules that
+  lead to no stock are never followed.
 
 ## What's proved
 
@@ -114,18 +145,20 @@ cover the `Plan` and not how a line prints, and say nothing of a call that doesn
 
 ## What's only tested
 
-- **The order of preference,** including when a tie has its turn. It has examples, and 120,000 small
-  random problems are compared with a slow, plain planner. The plans are the same in all but four,
+- **The order of preference,** including when a tie has its turn. It has examples, and 140,000 small
+  random problems are compared with a slow, plain planner. The plans are the same in all but five,
   where a kit's parts compete for stock. That's rare in those problems. In a trial on long chains of
-  kits with scarce stock, nearly 1 plan in 100 differed.
+  kits with scarce stock, about 1 plan in 650 differed.
+- **That plentiful stock is never missed, and is reached by the shortest chain.** Random webs of 100
+  items and 300 rules are judged by what their plentiful items could cover, with and without scraps.
 - **That a stand-in isn't overlooked.** On random problems, some with quantities up to the largest
   Int, no need is short while an untied rule's whole kit for it is left over. With one-for-one
   rules, the same is tested for chains. With chains of kits, the plain planner finds nothing in what
   a short need left, on 20,000 problems.
 - **That a chain never comes back to an item,** and that lines are in the order of the needs.
 - **That `Rulebook` accepts rules that make sense,** and names the right fault in the others.
-- **That planning finishes, without a panic.** That includes a chain of 100,000 steps, and 60 layers
-  of kits with scarce parts.
+- **That planning finishes, without a panic.** That includes a chain of 100,000 steps, dead ends of
+  400,000, and 60 layers of kits with scarce parts.
 
 Some indexes, sums and ranges are checked at run time, such as that no stock falls below zero when a
 failed tie is undone. The proofs rely on those checks, so a bug there would panic, and not return a

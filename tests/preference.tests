@@ -68,7 +68,7 @@ test "through long chains, loops and kits, the model finds nothing in what a sho
 
 // The search asks for all that's missing and gives back the excess, where the model asks for just
 // what it keeps. So where a kit's parts compete, they can share out the stock differently, as
-// NOTES.md says. These are all the worlds in which they do.
+// README.md says. These are all the worlds in which they do.
 test "with any kits, the plan is the model's in all but the known worlds" {
   set_time_limit(120s)
   var different = List<Size>()
