@@ -1,11 +1,10 @@
 // Finds stand-ins for one need, by a depth-first search of the rules for each length of chain.
 //
 // Each step of a chain takes a call of `attempt`, `grow` and `follow`, so their frames set the
-// longest chain that fits on the stack. That's the reason for each `inline` and `no_inline` here.
+// longest chain that fits on the stack. `grow` is inline so that they share one.
 
 part turns
 
-import hint
 import ./length { Length, endless, one_longer }
 import ./rule { Amount, Quantity, Rule, less_takes_less }
 import ./rulebook { LinkId, Rulebook }
@@ -231,13 +230,18 @@ fn Search.follow(
   if supply.covered() >= target { return endless }
   links = @book.links_after(supply.item)
   surveys = @surveys.size
+  var turns = links.map(id => @turn_of(shelf, supply, id, length: 0))
+  var failures = @spent.failures
+  loop {
+    length = turns.min() else endless
+    if length > longest or supply.covered() >= target {
+      @surveys.truncate(surveys)
+      return length
+    }
 
-  // No chain has a length of 0, so that pass only finds out each link's first turn.
-  var turns = List.filled(links.size, 0), length = 0, failures = @spent.failures
-  while length <= longest and supply.covered() < target {
     if @is_survey_stale(failures) {
       @surveys.truncate(surveys)
-      @survey_part(shelf, supply, links, longest)
+      @add_survey(shelf, supply, links, longest)
       failures = @spent.failures
     }
 
@@ -246,12 +250,7 @@ fn Search.follow(
         turns[at] = @attempt(edit shelf, edit supply, id, target, length)
       }
     }
-
-    length = turns.min() else endless
   }
-
-  @surveys.truncate(surveys)
-  length
 }
 
 // Makes a swap replace just this much, and gives back whatever its parts hold beyond that.

@@ -29,9 +29,8 @@ pub fn Search.end_round(
   if @round == endless or @round > longest { return @round }
   @forget_spent()
   @scraps.begin_round()
-  survey = Survey(self, shelf, supply, links, @round)
-  @round = max(@round, survey.length_from(supply.item))
-  @add_survey(survey)
+  @add_survey(shelf, supply, links, @round)
+  @round = max(@round, @length_from(supply.item))
 
   // A swap from an earlier pass has a turn at its own length, to trade for stock that was freed.
   for swap in supply.swaps {
@@ -47,7 +46,6 @@ fn Search.turn_of(edit self, shelf: Shelf, supply: Supply, id: LinkId, length: L
   claim @has_same_rules(old self)
   claim result == endless or @book.link(id).rule.is_allowed_in(@context)
 
-  hint.no_inline()
   rule = @book.link(id).rule
   if not @may_use(rule) { return endless }
   if edit @asked is some(asked) { asked.add(id) }
@@ -72,11 +70,14 @@ fn Search.fewest_steps(self, shelf: Shelf, rule: Rule, replaced: Quantity) -> Le
   for part in rule.to {
     if @is_at_hand(shelf, rule, part, replaced) { continue }
     if not rule.chaining.may_be_followed { return endless }
-    steps = max(steps, one_longer(@surveys.last()?.length_from(part.item) else 1))
+    steps = max(steps, one_longer(@length_from(part.item)))
   }
 
   steps
 }
+
+// Without a survey, any item may be only a step from stock.
+fn Search.length_from(self, item: Str) -> Length { @surveys.last()?.length_from(item) else 1 }
 
 pub fn Search.may_use(self, rule: Rule) -> Bool {
   rule.suits(@context) and not rule.to.any(part => @path.has(part.item))
@@ -96,16 +97,10 @@ fn Search.is_survey_stale(self, since_failures: Size) -> Bool {
   @surveys.last() is some(survey) and (@spent.failures - since_failures) * 4 > survey.links.size
 }
 
-fn Search.survey_part(edit self, shelf: Shelf, supply: Supply, links: [LinkId], depth: Length) {
+fn Search.add_survey(edit self, shelf: Shelf, supply: Supply, links: [LinkId], depth: Length) {
   claim @has_same_rules(old self)
 
-  hint.no_inline()
-  @add_survey(Survey(self, shelf, supply, links, depth))
-}
-
-fn Search.add_survey(edit self, take survey: Survey) {
-  claim @has_same_rules(old self)
-
+  survey = Survey(self, shelf, supply, links, depth)
   if edit @asked is some(asked) { asked.extend(survey.links) }
   @surveys.push(survey)
 }
