@@ -1,13 +1,10 @@
 # Notes
 
 ## Open questions about the spec
-- **How much is "more than any plan could use"?** It's taken to be more than the rules could call
-  for if every other item were unlimited. So 999 r isn't plentiful beside a rule such as
-  `a > 5000 r + z`, however little z there is.
-- **Does "no limit on length" go beyond the stack?** It's taken to mean that no chain is passed over
-  for being long. Following one of about 130,000 steps to stock still panics, as README.md says. The
-  alternative is to rewrite the search and the writing of lines, and their proofs, without
-  recursion.
+- **What if not even one unit fits a lot?** Where ties compete for scarce stock, a tie that fails can
+  give another a second turn. So, rarely, one unit makes a tie as a plain list, and doesn't once the
+  other ties are forbidden. If the search then finds no number that fits, the lot is that one unit,
+  as its plain list planned it. The alternative is to leave unbuilt a unit that could be built.
 
 ## Rules that must always hold
 1. A one-way substitution is never used backward.
@@ -21,6 +18,10 @@
 8. Where every item is either plentiful or out of stock, no untied need gets a longer chain than it
    has to.
 9. Rules that lead to no stock never cause a panic, however many there are.
+10. A unit is built whole or takes no stock. An order's lots and unbuilt units add up to what was
+    ordered, and each lot keeps rules 1 to 9 as a list of its own.
+11. All the lots together never use more than is in stock, and the leftover is exactly the rest.
+12. What an order builds never depends on the orders after it.
 
 ## Other rules
 The owner has settled these:
@@ -34,6 +35,12 @@ The owner has settled these:
 - No need gives up a stand-in for a later one. Where a kit's parts or a tie's needs compete for
   scarce stock, they choose in order, and that may leave a shortage.
 - A context is tags.
+- An item is plentiful if there's more than the rules could call for with every other item
+  unlimited. So 999 r isn't plentiful beside `a > 5000 r + z`, however little z there is.
+- No chain is passed over for being long, but following one is limited by the stack.
+- A tie binds within a lot, and never across lots or orders.
+- A lot goes on by untied stand-ins, even those that rank below a tie that it doesn't make.
+- Orders' shortages never count on the same stock twice, and unbuilt units may show none.
 
 These are the package's own:
 - A rule that would call for more of a part than an Int holds replaces only as much as fits.
@@ -47,3 +54,11 @@ These are the package's own:
 - A need that's still short may trade a stand-in for a better one that a tie has freed. What it
   gives up is offered to the whole list. After a second round of such trades, every need keeps the
   stand-ins that it has, so that planning ends.
+- Orders' positions count from 0, as needs' do. If several orders are too large, the error gives the
+  first.
+- Where several numbers of units fit and one more wouldn't, a lot may be any of them. So two lots in
+  a row may have the same ties.
+- Each direction of a two-way tie is a tie of its own when a lot is sized. A lot that makes both
+  gives the name once.
+- A lot's ties are sorted without regard to the case of A to Z, and otherwise by their characters'
+  codes.
