@@ -4,12 +4,14 @@ pub module
 
 import ./core/cover { accounts_for }
 import ./core/job { Job }
+import ./core/order as ordering
 import ./core/plan as plans { used }
 import ./core/planner
 import ./core/rule
 import ./core/rulebook
 import ./core/shares { gives_shares }
 import ./core/ties { keeps_ties }
+import ./core/workshop
 
 pub type Quantity = rule.Quantity
 pub type Positive = rule.Positive
@@ -24,6 +26,11 @@ pub type Plan = plans.Plan
 pub type Line = plans.Line
 pub type Step = plans.Step
 pub type Shortage = plans.Shortage
+pub type Order = ordering.Order
+pub type OrderTooLarge = ordering.OrderTooLarge
+pub type Production = ordering.Production
+pub type Outcome = ordering.Outcome
+pub type Lot = ordering.Lot
 
 // Only claims use these. `Rulebook.new` claims that a book's links are just the directions that its
 // rules allow, and the claims on `plan` are about those links.
@@ -53,4 +60,14 @@ pub fn plan(book: Rulebook, needs: [Need], context: [Text], stock: Map<Text, Qua
   }
 
   planner.make_plan(Job(book, needs, context), stock)
+}
+
+// Builds as many whole units of each order as it can, from what the earlier orders leave.
+pub fn plan_orders(
+  book: Rulebook,
+  orders: [Order],
+  context: [Text],
+  stock: Map<Text, Quantity>,
+) -> Production fails OrderTooLarge {
+  workshop.fill_orders(book, orders, context, stock)
 }

@@ -24,7 +24,9 @@ type Planner {
   awaited: Set<Text> = Set(),
 }
 
-pub fn make_plan(job: Job, stock: Map<Text, Quantity>) -> Plan {
+// The stock becomes the plan's leftover, so a caller that's done with it pays for no copy.
+pub fn make_plan(job: Job, take items: Map<Text, Quantity>) -> Plan {
+  spec stock = old items
   claim accounts_for(result, job.book, job.needs)
   claim gives_shares(result, job.book, job.needs, stock)
   claim keeps_ties(result, job.book, job.needs)
@@ -33,7 +35,7 @@ pub fn make_plan(job: Job, stock: Map<Text, Quantity>) -> Plan {
     used(result.lines, item) + (result.leftover.get(item) else 0) == (stock.get(item) else 0)
   }
 
-  var shelf = Shelf { items: stock }, supplies = job.needs.map(need => Supply { item: need.item })
+  var shelf = Shelf { items }, supplies = job.needs.map(need => Supply { item: need.item })
 
   // This comes first, so that nothing is used as a stand-in while it's needed as itself.
   for at, need in job.needs {

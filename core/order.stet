@@ -1,0 +1,51 @@
+// What a workshop is asked to build, and the lots that answer it.
+
+import ./plan { Line, Need }
+import ./rule { Positive, Quantity }
+
+pub data Order {
+  units: Quantity,
+  // What one unit needs.
+  needs: List<Need>,
+  // These tags are added to the context, for this order's needs alone.
+  context: List<Text> = [],
+}
+
+pub fn Order.new(units: Quantity, take needs: List<Need>, take context: List<Text> = []) -> Order {
+  Order { units, needs, context }
+}
+
+internal fn Order.is_too_large(self) -> Bool {
+  @needs.any(need => need.quantity.checked_mul(@units) is none)
+}
+
+// Returns the plain list for this many of the order's units.
+internal fn Order.needs_for(self, units: Quantity) -> List<Need> {
+  @needs.map(need => Need { ..need, quantity: need.quantity * units })
+}
+
+// The units of the order at this position, times one of its quantities, don't fit in an Int.
+pub data OrderTooLarge { order: Size }
+
+OrderTooLarge is Shown {
+  fn text(self) -> Text {
+    "the order at position {@order} needs more of an item than an Int holds"
+  }
+}
+
+// Some of an order's units, which are planned together as one list.
+pub data Lot {
+  units: Positive,
+  // What all of those units take. A line's `need` is a position among the order's needs.
+  lines: List<Line>,
+}
+
+// What becomes of one order.
+pub data Outcome { lots: List<Lot>, unbuilt: Quantity }
+
+pub data Production {
+  // One for each order, in the same order.
+  outcomes: List<Outcome>,
+  // The stock that remains once every lot's lines are taken.
+  leftover: Map<Text, Quantity>,
+}
