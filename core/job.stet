@@ -10,6 +10,8 @@ pub type Job {
   pub readonly book: read Rulebook,
   pub readonly needs: [Need],
   pub readonly context: [Text],
+  // The only ties that may be made. If it's none, any may.
+  allowed_ties: Set<Tie>?,
   // Where each item is in the list. A need for none of an item is left out.
   positions: Map<Text, List<Size>>,
 }
@@ -24,7 +26,12 @@ pub type Job {
 // A need that a tie applies to, and the tie's link for it.
 pub data Member { need: Size, link: LinkId }
 
-pub fn Job.new(book: Rulebook, needs: [Need], context: [Text]) -> Job {
+pub fn Job.new(
+  book: Rulebook,
+  needs: [Need],
+  context: [Text],
+  take allowed_ties: Set<Tie>? = none,
+) -> Job {
   var positions = Map<Text, List<Size>>()
   for at, need in needs {
     invariant every item, ats in positions {
@@ -34,15 +41,16 @@ pub fn Job.new(book: Rulebook, needs: [Need], context: [Text]) -> Job {
     if need.quantity > 0 { positions.get_or_insert(need.item, []).push(at) }
   }
 
-  Job { book, needs, context, positions }
+  Job { book, needs, context, allowed_ties, positions }
 }
 
 pub fn Job.search_for(self, need: Size) -> Search { Search(@book, @context + @needs[need].context) }
 
-// Returns none if one of the tie's rules has nothing to replace.
+// Returns none if the tie isn't allowed, or one of its rules has nothing to replace.
 pub fn Job.members(self, tie: Tie) -> List<Member>? {
   claim if result is some(found) { @are_members(found) and @are_all_of(found, tie) }
 
+  if @allowed_ties is some(allowed) and not allowed.has(tie) { return none }
   var members = List<Member>()
   links = @book.links_in(tie)
   for at, link in links {

@@ -33,9 +33,11 @@ OrderTooLarge is Shown {
   }
 }
 
-// Some of an order's units, which are planned together as one list.
+// Some of an order's units, which are planned together as one list and so make the same ties.
 pub data Lot {
   units: Positive,
+  // The names of those ties, in alphabetical order.
+  ties: List<Text>,
   // What all of those units take. A line's `need` is a position among the order's needs.
   lines: List<Line>,
 }

@@ -5,11 +5,11 @@ import ./order { Lot, Order, OrderTooLarge, Outcome, Production }
 import ./plan { Line, Plan, Shortage }
 import ./planner { make_plan }
 import ./rule { Positive, Quantity }
-import ./rulebook { Rulebook }
+import ./rulebook { Rulebook, Tie }
 import ./supply { Shelf }
 
 // The plan for some of an order's units, as one plain list.
-data Draft { units: Positive, lines: List<Line>, shortages: List<Shortage> }
+data Draft { units: Positive, ties: Set<Tie>, lines: List<Line>, shortages: List<Shortage> }
 
 pub fn fill_orders(
   book: Rulebook,
@@ -46,14 +46,16 @@ fn next_lot(
   remaining: Positive,
   edit shelf: Shelf,
 ) -> Lot? {
-  var best = draft(book, order, context, 1, edit shelf)
+  var best = draft(book, order, context, 1, allowed_ties: none, edit shelf)
   if not best.shortages.is_empty() { return none }
+  ties = best.ties
 
-  // This tries all the remaining units, and then bisects. One more than `most` never fits.
+  // This tries all the remaining units, and then bisects. One more than `most` never fits. If no
+  // number does, not even one with the other ties forbidden, the lot is the unit above.
   var fitting = 0, most = remaining, units = remaining
   while fitting < most {
-    trial = draft(book, order, context, units, edit shelf)
-    if trial.shortages.is_empty() {
+    trial = draft(book, order, context, units, ties, edit shelf)
+    if trial.shortages.is_empty() and trial.ties == ties {
       best = trial
       fitting = units
     } else {
@@ -63,7 +65,7 @@ fn next_lot(
     units = most - (most - fitting) / 2
   }
 
-  Lot { units: best.units, lines: take best.lines }
+  Lot { units: best.units, ties: names_of(best.ties), lines: take best.lines }
 }
 
 // Plans this many units, and leaves the shelf as it was. A copy of a large stock would cost far
@@ -74,18 +76,38 @@ fn draft(
   order: Order,
   context: [Text],
   units: Positive,
+  allowed_ties: Set<Tie>?,
   edit shelf: Shelf,
 ) -> Draft {
   needs = order.needs_for(units)
   tags = context + order.context
   Plan { lines, shortages, leftover } =
-    make_plan(Job(book, needs, tags), replace(edit shelf.items, Map()))
+    make_plan(Job(book, needs, tags, allowed_ties), replace(edit shelf.items, Map()))
   shelf.items = leftover
   for line in lines {
     shelf.items[line.item] = shelf.left(line.item) + line.quantity
   }
 
-  Draft { units, lines, shortages }
+  Draft { units, ties: ties_in(lines, book), lines, shortages }
+}
+
+// A tied rule is only ever the first step of a chain.
+fn ties_in(lines: [Line], book: Rulebook) -> Set<Tie> {
+  var ties = Set<Tie>()
+  for line in lines {
+    step = line.chain.first() else continue
+    for id in book.links_from(step.from.item) {
+      link = book.link(id)
+      if link.rule.name == step.rule and link.tie() is some(tie) { ties.add(tie) }
+    }
+  }
+
+  ties
+}
+
+// Both directions of a two-way tie have the same name.
+fn names_of(ties: Set<Tie>) -> List<Text> {
+  Set.of(ties.map(tie => tie.name)).keys().sorted_by(name => (name.lower_ascii(), name[..]))
 }
 
 fn take_lines(edit shelf: Shelf, lines: [Line]) {

@@ -1,5 +1,5 @@
-import standin { Need, Order, OrderTooLarge, Outcome, Production, Rule, Rulebook }
-import ./shorthand { needs_of, rule, rules_of, stock_of }
+import standin { Lot, Need, Order, OrderTooLarge, Outcome, Production, Rule, Rulebook }
+import ./shorthand { needs_of, rule, rules_of, stock_of, tied }
 
 fn order(units: Int, needs: Str, tags: List<Text> = []) -> Order {
   Order(units, needs_of(needs), tags)
@@ -9,9 +9,13 @@ fn produce(rules: [Rule], orders: [Order], stock: Str, context: List<Text> = [])
   standin.plan_orders(Rulebook(rules), orders, context, stock_of(stock))
 }
 
+fn describe_lot(lot: Lot) -> Text {
+  ties = if lot.ties.is_empty() { "" } else { " with {lot.ties.join(" and ")}" }
+  "{lot.units} of ({lot.lines.map(line => "{line}").join(", ")}){ties}"
+}
+
 fn describe(outcome: Outcome) -> Text {
-  var parts =
-    outcome.lots.map(lot => "{lot.units} of ({lot.lines.map(line => "{line}").join(", ")})")
+  var parts = outcome.lots.map(lot => describe_lot(lot))
   if outcome.unbuilt > 0 { parts.push("{outcome.unbuilt} unbuilt") }
   parts.join("; ")
 }
@@ -93,4 +97,97 @@ test "an order isn't too large because its needs add up to more than an Int hold
   half = most / 2
   expect described(produce([], [order(most, "a, a")], "{most} a"))
     == ["{half} of ({half} a, {half} a); {half + 1} unbuilt"]
+}
+
+const eleven_speed: List<Rule> = [
+  tied("shifter10 > shifter11", "11-speed"),
+  tied("cassette10 > cassette11", "11-speed"),
+]
+
+fn bicycles(new_parts: Int) -> Production {
+  stock = "7 shifter10, 10 cassette10, {new_parts} shifter11, {new_parts} cassette11"
+  produce(eleven_speed, [order(10, "shifter10, cassette10")], stock)
+}
+
+fn converted(units: Int) -> Text {
+  shifters = "{units} shifter11 for {units} shifter10 [shifter10>shifter11]"
+  cassettes = "{units} cassette11 for {units} cassette10 [cassette10>cassette11]"
+  "{units} of ({shifters}, {cassettes}) with 11-speed"
+}
+
+test "a tie converts only the units that can't be built as listed" {
+  as_listed = "7 of (7 shifter10, 7 cassette10)"
+  expect described(bicycles(each(5, 10))) == ["{as_listed}; {converted(3)}"]
+  expect left(bicycles(5)) == "3 cassette10, 2 shifter11, 2 cassette11"
+  expect described(bicycles(2)) == ["{as_listed}; {converted(2)}; 1 unbuilt"]
+}
+
+test "a lot goes on by an untied stand-in that ranks below a tie" {
+  rules = [tied("a > x"), tied("b > y"), Rule { ..rule("a > w"), rank: 1 }]
+  with_tie = "4 of (4 x for 4 a [a>x], 4 y for 4 b [b>y]) with pair"
+  expect described(produce(rules, [order(10, "a, b")], "2 a, 10 b, 3 w, 4 x, 4 y"))
+    == ["5 of (2 a, 3 w for 3 a [a>w], 5 b); {with_tie}; 1 unbuilt"]
+  expect described(produce(rules, [order(10, "a, b")], "10 b, 3 w, 4 x, 4 y"))
+    == ["{with_tie}; 3 of (3 w for 3 a [a>w], 3 b); 3 unbuilt"]
+}
+
+test "units that could be covered without the lot's tie don't fit it" {
+  rules = [tied("a > x"), tied("b > y"), rule("a > w")]
+  expect described(produce(rules, [order(10, "a, b")], "10 b, 10 w, 4 x, 4 y"))
+    == ["4 of (4 x for 4 a [a>x], 4 y for 4 b [b>y]) with pair; 6 of (6 w for 6 a [a>w], 6 b)"]
+}
+
+fn ties_by_lot(production: Production) -> List<Text> {
+  production.outcomes[0].lots.map(lot => "{lot.units}: {lot.ties.join(" ")}")
+}
+
+test "each tie starts a lot of its own, and doesn't reach into another order" {
+  rules = [tied("a > x", "t"), tied("b > y", "t"), tied("c > p", "u"), tied("d > q", "u")]
+  orders = [order(9, "a, b, c, d"), order(1, "a")]
+  production = produce(rules, orders, "2 a, 5 c, 9 b, 9 d, 9 x, 9 y, 9 p, 9 q")
+  expect ties_by_lot(production) == ["2: ", "3: t", "4: t u"]
+  expect describe(production.outcomes[1]) == "1 unbuilt"
+  expect left(production) == "7 b, 4 d, 2 x, 2 y, 5 p, 5 q"
+}
+
+test "a lot's ties are in alphabetical order, whatever their case" {
+  names: List<Text> = ["carbon", "Zinc", "alloy", "Alloy", "Brass"]
+  rules = names.flat_map(name => [tied("{name}1 > x", name), tied("{name}2 > x", name)])
+  needs = rules.map(rule => Need(rule.from.item, 1))
+  expect ties_by_lot(produce(rules, [Order(2, needs)], "99 x"))
+    == ["2: Alloy alloy Brass carbon Zinc"]
+}
+
+test "a two-way tie's second direction starts a new lot, which gives the name once" {
+  pair = [tied("a > x"), tied("b > y")].map(one => Rule { ..one, two_way: true })
+  forward = rules_of("x > p; y > p").map(one => Rule { ..one, only_if: ["old"] })
+  backward = rules_of("a > p; b > p").map(one => Rule { ..one, unless: ["old"] })
+  needs = [Need("a", 1, ["old"]), Need("b", 1, ["old"]), Need("x", 1), Need("y", 1)]
+  expect ties_by_lot(produce(pair + forward + backward, [Order(5, needs)], "2 x, 2 y, 99 p"))
+    == ["2: pair", "3: pair"]
+}
+
+test "a unit is built as its plain list says, even if forbidding the other ties would change that" {
+  // The tie "first" fails until w has taken the z, since a1 gets the s that a2 needs. Its second
+  // turn comes from "failing", which was waiting for the b2 that "freeing" gives back.
+  ties = [
+    tied("a1 > x", "first"),
+    tied("a2 > y", "first"),
+    tied("c1 > b2", "failing"),
+    tied("c2 > gone", "failing"),
+    tied("b1 > new", "freeing"),
+    tied("b2 > new", "freeing"),
+  ]
+  rules =
+    ties + rules_of("x > s, z; x > new; y > s; w > z; a1 > far; a2 > far; far > new; c1 > new")
+  needs = "a1, c1, c2, w, b1, b2, a2"
+  stock = "b2, c2, s, z, 99 new"
+  production = produce(rules, [order(1, needs)], stock)
+  expect ties_by_lot(production) == ["1: first freeing"]
+  expect production.outcomes[0].lots[0].lines
+    == standin.plan(Rulebook(rules), needs_of(needs), [], stock_of(stock)).lines
+
+  allowed = rules.filter(rule => rule.tie != "failing")
+  without = standin.plan(Rulebook(allowed), needs_of(needs), [], stock_of(stock))
+  expect without.lines.all(line => line.chain.first()?.rule != "a1>x")
 }

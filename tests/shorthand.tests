@@ -19,6 +19,8 @@ pub fn rule(text: Str) -> Rule {
   Rule { name: "{from.item}>{to[0].item}", from, to }
 }
 
+pub fn tied(text: Str, tie: Str = "pair") -> Rule { Rule { ..rule(text), tie } }
+
 // Reads "a > b; b > c, d" as two rules.
 pub fn rules_of(text: Str) -> List<Rule> { text.split(';').map(piece => rule(piece)) }
 

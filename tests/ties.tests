@@ -1,7 +1,5 @@
 import standin { Need, Rule, Rulebook }
-import ./shorthand { needs_of, revised, rule, stock_of, summary }
-
-fn tied(text: Str, tie: Str = "pair") -> Rule { Rule { ..rule(text), tie } }
+import ./shorthand { needs_of, revised, rule, stock_of, summary, tied }
 
 fn shortages(rules: [Rule], needs: Str, stock: Str) -> Text {
   plan = standin.plan(Rulebook(rules), needs_of(needs), [], stock_of(stock))
