@@ -62,7 +62,8 @@ pub fn plan(book: Rulebook, needs: [Need], context: [Text], stock: Map<Text, Qua
   planner.make_plan(Job(book, needs, context), stock)
 }
 
-// Builds as many whole units of each order as it can, from what the earlier orders leave.
+// Builds whole units of each order in turn, from what the earlier orders leave, and says what the
+// unbuilt ones are short of.
 pub fn plan_orders(
   book: Rulebook,
   orders: [Order],

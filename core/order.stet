@@ -1,6 +1,6 @@
 // What a workshop is asked to build, and the lots that answer it.
 
-import ./plan { Line, Need }
+import ./plan { Line, Need, Shortage }
 import ./rule { Positive, Quantity }
 
 pub data Order {
@@ -43,7 +43,13 @@ pub data Lot {
 }
 
 // What becomes of one order.
-pub data Outcome { lots: List<Lot>, unbuilt: Quantity }
+pub data Outcome {
+  lots: List<Lot>,
+  unbuilt: Quantity,
+  // What the unbuilt units would still lack, if they had whatever is left once every order has had
+  // its turn and the earlier orders' unbuilt units have had theirs.
+  shortages: List<Shortage> = [],
+}
 
 pub data Production {
   // One for each order, in the same order.

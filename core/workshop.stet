@@ -23,6 +23,17 @@ pub fn fill_orders(
 
   var shelf = Shelf { items: stock }, outcomes = List<Outcome>()
   for order in orders { outcomes.push(fill(book, order, context, edit shelf)) }
+
+  // The unbuilt units share one copy of the leftover, so that no two orders count on the same
+  // stock.
+  var paper = copy shelf
+  for at, order in orders {
+    units = outcomes[at].unbuilt
+    if units == 0 { continue }
+    outcomes[at].shortages =
+      draft(book, order, context, units, allowed_ties: none, edit paper).shortages
+  }
+
   Production { outcomes, leftover: take shelf.items }
 }
 
@@ -47,6 +58,7 @@ fn next_lot(
   edit shelf: Shelf,
 ) -> Lot? {
   var best = draft(book, order, context, 1, allowed_ties: none, edit shelf)
+  put_back_lines(edit shelf, best.lines)
   if not best.shortages.is_empty() { return none }
   ties = best.ties
 
@@ -55,6 +67,7 @@ fn next_lot(
   var fitting = 0, most = remaining, units = remaining
   while fitting < most {
     trial = draft(book, order, context, units, ties, edit shelf)
+    put_back_lines(edit shelf, trial.lines)
     if trial.shortages.is_empty() and trial.ties == ties {
       best = trial
       fitting = units
@@ -68,9 +81,8 @@ fn next_lot(
   Lot { units: best.units, ties: names_of(best.ties), lines: take best.lines }
 }
 
-// Plans this many units, and leaves the shelf as it was. A copy of a large stock would cost far
-// more than the plan does, so the planner works on the shelf itself, and its lines are then put
-// back.
+// Plans this many units, and takes their lines from the shelf. To only try a number, put the lines
+// back afterward, since a copy of a large stock would cost far more than the plan does.
 fn draft(
   book: Rulebook,
   order: Order,
@@ -84,10 +96,6 @@ fn draft(
   Plan { lines, shortages, leftover } =
     make_plan(Job(book, needs, tags, allowed_ties), replace(edit shelf.items, Map()))
   shelf.items = leftover
-  for line in lines {
-    shelf.items[line.item] = shelf.left(line.item) + line.quantity
-  }
-
   Draft { units, ties: ties_in(lines, book), lines, shortages }
 }
 
@@ -113,5 +121,11 @@ fn names_of(ties: Set<Tie>) -> List<Text> {
 fn take_lines(edit shelf: Shelf, lines: [Line]) {
   for line in lines {
     shelf.items[line.item] = shelf.left(line.item) - line.quantity
+  }
+}
+
+fn put_back_lines(edit shelf: Shelf, lines: [Line]) {
+  for line in lines {
+    shelf.items[line.item] = shelf.left(line.item) + line.quantity
   }
 }

@@ -1,4 +1,4 @@
-import standin { Lot, Need, Order, OrderTooLarge, Outcome, Production, Rule, Rulebook }
+import standin { Lot, Need, Order, OrderTooLarge, Outcome, Production, Rule, Rulebook, Shortage }
 import ./shorthand { needs_of, rule, rules_of, stock_of, tied }
 
 fn order(units: Int, needs: Str, tags: List<Text> = []) -> Order {
@@ -17,7 +17,8 @@ fn describe_lot(lot: Lot) -> Text {
 fn describe(outcome: Outcome) -> Text {
   var parts = outcome.lots.map(lot => describe_lot(lot))
   if outcome.unbuilt > 0 { parts.push("{outcome.unbuilt} unbuilt") }
-  parts.join("; ")
+  shortages = outcome.shortages.map(shortage => "short {shortage.quantity} {shortage.item}")
+  (parts + shortages).join("; ")
 }
 
 fn described(production: Production) -> List<Text> {
@@ -31,7 +32,10 @@ fn left(production: Production) -> Text {
 test "a unit that can't be finished leaves its parts for the next order" {
   orders = [order(10, "frame, 2 wheel"), order(6, "frame, ski")]
   production = produce([], orders, "10 frame, 5 wheel, 6 ski")
-  expect described(production) == ["2 of (2 frame, 4 wheel); 8 unbuilt", "6 of (6 frame, 6 ski)"]
+  expect described(production) == [
+    "2 of (2 frame, 4 wheel); 8 unbuilt; short 6 frame; short 15 wheel",
+    "6 of (6 frame, 6 ski)",
+  ]
   expect left(production) == "2 frame, 1 wheel"
   expect production.outcomes[1].lots[0].lines.map(line => line.need) == [0, 1]
 }
@@ -39,7 +43,7 @@ test "a unit that can't be finished leaves its parts for the next order" {
 test "a lot is rounded up once, and not for each unit" {
   boxes = Rule { ..rule("100 screw > box"), in_batches: true }
   expect described(produce([boxes], [order(60, "4 screw")], "10 screw, 2 box"))
-    == ["52 of (10 screw, 2 box for 198 screw [screw>box]); 8 unbuilt"]
+    == ["52 of (10 screw, 2 box for 198 screw [screw>box]); 8 unbuilt; short 32 screw"]
 }
 
 const pads: List<Rule> = [
@@ -52,7 +56,7 @@ test "an order's tags are its own, and it may take what a later order lists" {
   expect described(produce(pads, orders, "pad, 8 resin, 4 ceramic")) == [
     "2 of (1 pad, 3 ceramic for 3 pad [pad>ceramic])",
     "2 of (4 resin for 4 pad [pad>resin])",
-    "1 of (1 ceramic); 2 unbuilt",
+    "1 of (1 ceramic); 2 unbuilt; short 2 ceramic",
   ]
 }
 
@@ -60,7 +64,7 @@ test "the call's tags, an order's and a need's all count" {
   rules = [Rule { ..rule("a > x"), only_if: ["call", "order", "need"] }]
   orders = [Order(2, [Need("a", 1, ["need"])], ["order"])]
   expect described(produce(rules, orders, "9 x", ["call"])) == ["2 of (2 x for 2 a [a>x])"]
-  expect described(produce(rules, orders, "9 x")) == ["2 unbuilt"]
+  expect described(produce(rules, orders, "9 x")) == ["2 unbuilt; short 2 a"]
 }
 
 test "an order of no units has no lots, and one that needs nothing has one" {
@@ -76,7 +80,8 @@ test "a billion units are planned at once" {
   production =
     produce(rules_of("a > b; b > c"), [order(1_000_000_000, "3 a")], "1000000000 a, 1000000000 c")
   chain = "999999998 c for 999999998 b [b>c] for 999999998 a [a>b]"
-  expect described(production) == ["666666666 of (1000000000 a, {chain}); 333333334 unbuilt"]
+  expect described(production)
+    == ["666666666 of (1000000000 a, {chain}); 333333334 unbuilt; short 1000000000 a"]
   expect left(production) == "2 c"
 }
 
@@ -96,7 +101,7 @@ test "an order isn't too large because its needs add up to more than an Int hold
   most = Int.max_value()
   half = most / 2
   expect described(produce([], [order(most, "a, a")], "{most} a"))
-    == ["{half} of ({half} a, {half} a); {half + 1} unbuilt"]
+    == ["{half} of ({half} a, {half} a); {half + 1} unbuilt; short {half} a; short {half + 1} a"]
 }
 
 const eleven_speed: List<Rule> = [
@@ -119,16 +124,16 @@ test "a tie converts only the units that can't be built as listed" {
   as_listed = "7 of (7 shifter10, 7 cassette10)"
   expect described(bicycles(each(5, 10))) == ["{as_listed}; {converted(3)}"]
   expect left(bicycles(5)) == "3 cassette10, 2 shifter11, 2 cassette11"
-  expect described(bicycles(2)) == ["{as_listed}; {converted(2)}; 1 unbuilt"]
+  expect described(bicycles(2)) == ["{as_listed}; {converted(2)}; 1 unbuilt; short 1 shifter10"]
 }
 
 test "a lot goes on by an untied stand-in that ranks below a tie" {
   rules = [tied("a > x"), tied("b > y"), Rule { ..rule("a > w"), rank: 1 }]
   with_tie = "4 of (4 x for 4 a [a>x], 4 y for 4 b [b>y]) with pair"
   expect described(produce(rules, [order(10, "a, b")], "2 a, 10 b, 3 w, 4 x, 4 y"))
-    == ["5 of (2 a, 3 w for 3 a [a>w], 5 b); {with_tie}; 1 unbuilt"]
+    == ["5 of (2 a, 3 w for 3 a [a>w], 5 b); {with_tie}; 1 unbuilt; short 1 a"]
   expect described(produce(rules, [order(10, "a, b")], "10 b, 3 w, 4 x, 4 y"))
-    == ["{with_tie}; 3 of (3 w for 3 a [a>w], 3 b); 3 unbuilt"]
+    == ["{with_tie}; 3 of (3 w for 3 a [a>w], 3 b); 3 unbuilt; short 3 a"]
 }
 
 test "units that could be covered without the lot's tie don't fit it" {
@@ -146,7 +151,7 @@ test "each tie starts a lot of its own, and doesn't reach into another order" {
   orders = [order(9, "a, b, c, d"), order(1, "a")]
   production = produce(rules, orders, "2 a, 5 c, 9 b, 9 d, 9 x, 9 y, 9 p, 9 q")
   expect ties_by_lot(production) == ["2: ", "3: t", "4: t u"]
-  expect describe(production.outcomes[1]) == "1 unbuilt"
+  expect describe(production.outcomes[1]) == "1 unbuilt; short 1 a"
   expect left(production) == "7 b, 4 d, 2 x, 2 y, 5 p, 5 q"
 }
 
@@ -190,4 +195,26 @@ test "a unit is built as its plain list says, even if forbidding the other ties 
   allowed = rules.filter(rule => rule.tie != "failing")
   without = standin.plan(Rulebook(allowed), needs_of(needs), [], stock_of(stock))
   expect without.lines.all(line => line.chain.first()?.rule != "a1>x")
+}
+
+test "no two orders' shortages count on the same stock, and none of it is taken" {
+  production = produce([rule("a > x")], [order(2, "a, m"), order(2, "a, n")], "a, 2 x")
+  expect described(production) == ["2 unbuilt; short 2 m", "2 unbuilt; short 1 a; short 2 n"]
+  expect production.outcomes[1].shortages
+    == [Shortage { need: 0, item: "a", quantity: 1 }, Shortage { need: 1, item: "n", quantity: 2 }]
+  expect production.leftover == stock_of("a, 2 x")
+}
+
+test "unbuilt units are planned with their order's tags, and may make any tie" {
+  expect described(produce(pads, [order(2, "pad, frame", ["e-bike"])], "9 resin, ceramic"))
+    == ["2 unbuilt; short 1 pad; short 2 frame"]
+  expect described(produce([tied("a > x"), tied("b > y")], [order(2, "a, b, m")], "2 x, 2 y"))
+    == ["2 unbuilt; short 2 m"]
+}
+
+test "where needs compete, unbuilt units may show no shortage" {
+  // The a takes the x that b needs, until a later order has taken the z.
+  rules = rules_of("a > x, z; a > y; b > x")
+  expect described(produce(rules, [order(1, "a, b"), order(1, "z")], "x, y, z"))
+    == ["1 unbuilt", "1 of (1 z)"]
 }
