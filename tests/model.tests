@@ -18,8 +18,19 @@ data Query { tags: List<Text>, steps: Int, path: List<Text> = [] }
 
 data Model { world: World, ways: List<Way>, stock: Map<Text, Quantity>, tied: Set<Text> = Set() }
 
-pub fn model_plan(world: World) -> Plan {
-  var model = Model { world, ways: ways_of(world.rules), stock: world.stock }
+// A tie's name, and whether it goes backward.
+pub type TieWay = (Text, Bool)
+
+// If `only_ties` is given, the other ties' rules are left out.
+pub fn model_plan(world: World, only_ties: Set<TieWay>? = none) -> Plan {
+  var ways = ways_of(world.rules)
+  if only_ties is some(allowed) {
+    ways.retain(
+      way => way.rule.tie.map(name => allowed.has((copy name, way.is_backward))) else true
+    )
+  }
+
+  var model = Model { world, ways, stock: world.stock }
   var found = world.needs.map(need => Found { item: need.item })
   for at, need in world.needs { model.take_own(edit found[at], need.quantity) }
 

@@ -96,7 +96,7 @@ fn reaches_leftover(world: World, plan: Plan, need: Need, path: List<Text>) -> B
   false
 }
 
-fn rule_of(world: World, step: Step) -> Rule {
+pub fn rule_of(world: World, step: Step) -> Rule {
   world.rules.first_where(rule => rule.name == step.rule) else panic("no such rule")
 }
 
@@ -105,7 +105,7 @@ fn is_allowed(world: World, need: Need, rule: Rule) -> Bool {
   rule.only_if.all(tag => tags.has(tag)) and tags.all(tag => not rule.unless.has(tag))
 }
 
-fn judge(world: World, plan: Plan) {
+pub fn judge(world: World, plan: Plan) {
   judge_stock(world, plan)
   for at, need in world.needs {
     short = plan.shortages.filter(shortage => shortage.need == at)
