@@ -1,6 +1,6 @@
 // Runs the largest inputs that README.md promises through a built program, with its real stack.
 
-import standin { Amount, Need, Quantity, Rule, Rulebook }
+import standin { Amount, Need, Order, Quantity, Rule, Rulebook }
 
 fn one_for_one(from: Str, to: Str) -> Rule {
   Rule { name: "{from}>{to}", from: Amount(from), to: [Amount(to)] }
@@ -13,6 +13,9 @@ fn follow_long_chain() {
   if plan.lines.map(line => (line.quantity, line.chain.size)) != [(3, 100_000)] {
     panic("the chain wasn't followed to its end")
   }
+
+  production = standin.plan_orders(book, [Order(5, [Need("p0", 1)])], [], stock)
+  if production.outcomes[0].unbuilt != 2 { panic("an order didn't follow the chain to its end") }
 }
 
 fn pass_over_dead_end(steps: Size) {
@@ -47,6 +50,26 @@ fn serve_many_families() {
   }
 }
 
+// Each order has ten ties. Their items run out one after another, so it's built in eleven lots.
+fn fill_many_orders(count: Size, units: Quantity) {
+  var rules = List<Rule>(), stock = Map<Text, Quantity>()
+  for at in 0..25_000 {
+    rules.push(Rule { ..one_for_one("old{at}", "new{at}"), tie: "pair{at / 2}" })
+    stock["old{at}"] = (1 + at % 20 / 2) * (units / 20)
+    stock["new{at}"] = units
+  }
+
+  orders = List.filled_by(count, order => {
+    Order(units, List.filled_by(20, at => Need("old{order * 20 + at}", 1)))
+  })
+
+  production = standin.plan_orders(Rulebook(rules), orders, [], stock)
+  sizes = List.filled(10, units / 20) + [units / 2]
+  if production.outcomes.any(outcome => outcome.lots.map(lot => lot.units) != sizes) {
+    panic("each tie should have started a lot")
+  }
+}
+
 fn main() {
   follow_long_chain()
   pass_over_dead_end(200_000)
@@ -54,4 +77,6 @@ fn main() {
   // A build that isn't optimized fits about twice as many steps on its stack.
   pass_over_dead_end(400_000)
   serve_many_families()
+  fill_many_orders(1_000, units: 100)
+  fill_many_orders(1, units: 1_000_000_000)
 }

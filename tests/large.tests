@@ -1,6 +1,6 @@
 // Inputs on which a careless search would take exponential or quadratic time.
 
-import standin { Need, Quantity, Rule, Rulebook }
+import standin { Need, Order, Quantity, Rule, Rulebook }
 import ./shorthand { needs_of, revised, rule, stock_of, summary }
 
 test "scraps in a family of parts don't make the search try every path" {
@@ -118,4 +118,11 @@ test "a large tie that fails isn't tried again after each of thousands of others
   }
 
   expect standin.plan(Rulebook(rules), needs, [], stock).lines.size == 20_000
+}
+
+test "trying a number of units doesn't cost a copy of the stock" {
+  stock: Map<Text, Quantity> = Map.of_pairs(List.filled_by(50_000, at => ("p{at}", 60)))
+  orders = List.filled_by(5_000, at => Order(100, [Need("p{at}", 1)]))
+  production = standin.plan_orders(Rulebook([]), orders, [], stock)
+  expect production.outcomes.all(outcome => outcome.unbuilt == 40)
 }
