@@ -4,6 +4,7 @@ pub module
 
 import ./core/cover { accounts_for }
 import ./core/job { Job }
+import ./core/lots { answers, overflows, used_by_orders }
 import ./core/order as ordering
 import ./core/plan as plans { used }
 import ./core/planner
@@ -70,5 +71,34 @@ pub fn plan_orders(
   context: [Text],
   stock: Map<Text, Quantity>,
 ) -> Production fails OrderTooLarge {
+  // The call fails just when an order is too large to hold, and names the first that is.
+  claim fails == any order in orders { overflows(order) }
+  claim if fails OrderTooLarge { order: at } {
+    at < orders.size
+      and overflows(orders[at])
+      and every order in orders[..at] { not overflows(order) }
+  }
+
+  // An order's lots and unbuilt units add up to what was ordered. Each lot is built whole, and
+  // keeps to the rules and their ties as a plain list does.
+  claim if succeeds {
+    result.outcomes.size == orders.size
+      and every at, order in orders { answers(result.outcomes[at], order, book, context) }
+  }
+
+  // The lots together never use more than is in stock, and the leftover is exactly the rest.
+  claim if succeeds {
+    every item: Text {
+      used_by_orders(result.outcomes, item) <= (stock.get(item) else 0)
+    }
+  }
+
+  claim if succeeds {
+    every item: Text {
+      used_by_orders(result.outcomes, item) + (result.leftover.get(item) else 0)
+        == (stock.get(item) else 0)
+    }
+  }
+
   workshop.fill_orders(book, orders, context, stock)
 }

@@ -1,8 +1,9 @@
 // Fills orders one after another, and decides how many units go into each lot.
 
 import ./job { Job }
+import ./lots { answers, builds, overflows, used_by_lots, used_by_orders }
 import ./order { Lot, Order, OrderTooLarge, Outcome, Production }
-import ./plan { Line, Plan, Shortage }
+import ./plan { Line, Plan, Shortage, used }
 import ./planner { make_plan }
 import ./rule { Positive, Quantity }
 import ./rulebook { Rulebook, Tie }
@@ -17,6 +18,25 @@ pub fn fill_orders(
   context: [Text],
   stock: Map<Text, Quantity>,
 ) -> Production fails OrderTooLarge {
+  claim fails == any order in orders { overflows(order) }
+  claim if fails OrderTooLarge { order: at } {
+    at < orders.size
+      and overflows(orders[at])
+      and every order in orders[..at] { not overflows(order) }
+  }
+
+  claim if succeeds {
+    result.outcomes.size == orders.size
+      and every at, order in orders { answers(result.outcomes[at], order, book, context) }
+  }
+
+  claim if succeeds {
+    every item: Text {
+      used_by_orders(result.outcomes, item) + (result.leftover.get(item) else 0)
+        == (stock.get(item) else 0)
+    }
+  }
+
   if orders.find_where(order => order.is_too_large()) is some(at) {
     fail OrderTooLarge { order: at }
   }
@@ -38,6 +58,11 @@ pub fn fill_orders(
 }
 
 fn fill(book: Rulebook, order: Order, context: [Text], edit shelf: Shelf) -> Outcome {
+  claim answers(result, order, book, context)
+  claim every item: Text {
+    shelf.left(item) + used_by_lots(result.lots, item) == (old shelf).left(item)
+  }
+
   var lots = List<Lot>(), unbuilt = order.units
   while unbuilt > 0 {
     lot = next_lot(book, order, context, unbuilt, edit shelf) else break
@@ -57,6 +82,12 @@ fn next_lot(
   remaining: Positive,
   edit shelf: Shelf,
 ) -> Lot? {
+  claim if result is some(lot) {
+    lot.units <= remaining and builds(lot.lines, lot.units, order, book, context)
+  }
+
+  claim every item: Text { shelf.left(item) == (old shelf).left(item) }
+
   var best = draft(book, order, context, 1, allowed_ties: none, edit shelf)
   put_back_lines(edit shelf, best.lines)
   if not best.shortages.is_empty() { return none }
@@ -91,6 +122,12 @@ fn draft(
   allowed_ties: Set<Tie>?,
   edit shelf: Shelf,
 ) -> Draft {
+  claim result.units == units
+  claim if result.shortages.size == 0 { builds(result.lines, units, order, book, context) }
+  claim every item: Text {
+    shelf.left(item) + used(result.lines, item) == (old shelf).left(item)
+  }
+
   needs = order.needs_for(units)
   tags = context + order.context
   Plan { lines, shortages, leftover } =
@@ -119,12 +156,20 @@ fn names_of(ties: Set<Tie>) -> List<Text> {
 }
 
 fn take_lines(edit shelf: Shelf, lines: [Line]) {
+  claim every item: Text {
+    shelf.left(item) == (old shelf).left(item) - used(lines, item)
+  }
+
   for line in lines {
     shelf.items[line.item] = shelf.left(line.item) - line.quantity
   }
 }
 
 fn put_back_lines(edit shelf: Shelf, lines: [Line]) {
+  claim every item: Text {
+    shelf.left(item) == (old shelf).left(item) + used(lines, item)
+  }
+
   for line in lines {
     shelf.items[line.item] = shelf.left(line.item) + line.quantity
   }
