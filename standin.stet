@@ -4,13 +4,14 @@ pub module
 
 import ./core/cover { accounts_for }
 import ./core/job { Job }
-import ./core/lots { answers, overflows, used_by_orders }
+import ./core/lots { answer_all, overflows, used_by_orders }
 import ./core/order as ordering
 import ./core/plan as plans { used }
 import ./core/planner
 import ./core/rule
 import ./core/rulebook
 import ./core/shares { gives_shares }
+import ./core/supply { Shelf }
 import ./core/ties { keeps_ties }
 import ./core/workshop
 
@@ -82,8 +83,7 @@ pub fn plan_orders(
   // An order's lots and unbuilt units add up to what was ordered. Each lot is built whole, and
   // keeps to the rules and their ties as a plain list does.
   claim if succeeds {
-    result.outcomes.size == orders.size
-      and every at, order in orders { answers(result.outcomes[at], order, book, context) }
+    answer_all(result.outcomes, orders, book, context, Shelf { items: stock })
   }
 
   // The lots together never use more than is in stock, and the leftover is exactly the rest.

@@ -1,7 +1,9 @@
 // Fills orders one after another, and decides how many units go into each lot.
 
 import ./job { Job }
-import ./lots { answers, builds, overflows, used_by_lots, used_by_orders }
+import ./lots {
+  answer_all, are_built, builds, builds_from_same_stock, overflows, used_by_lots, used_by_orders,
+}
 import ./order { Lot, Order, OrderTooLarge, Outcome, Production }
 import ./plan { Line, Plan, Shortage, used }
 import ./planner { make_plan }
@@ -26,8 +28,7 @@ pub fn fill_orders(
   }
 
   claim if succeeds {
-    result.outcomes.size == orders.size
-      and every at, order in orders { answers(result.outcomes[at], order, book, context) }
+    answer_all(result.outcomes, orders, book, context, Shelf { items: stock })
   }
 
   claim if succeeds {
@@ -58,7 +59,8 @@ pub fn fill_orders(
 }
 
 fn fill(book: Rulebook, order: Order, context: [Text], edit shelf: Shelf) -> Outcome {
-  claim answers(result, order, book, context)
+  claim result.lots.sum(lot => lot.units) + result.unbuilt == order.units
+  claim are_built(result.lots, order, book, context, old shelf)
   claim every item: Text {
     shelf.left(item) + used_by_lots(result.lots, item) == (old shelf).left(item)
   }
@@ -83,7 +85,7 @@ fn next_lot(
   edit shelf: Shelf,
 ) -> Lot? {
   claim if result is some(lot) {
-    lot.units <= remaining and builds(lot.lines, lot.units, order, book, context)
+    lot.units <= remaining and builds(lot.lines, lot.units, order, book, context, old shelf)
   }
 
   claim every item: Text { shelf.left(item) == (old shelf).left(item) }
@@ -97,9 +99,14 @@ fn next_lot(
   // number does, not even one with the other ties forbidden, the lot is the unit above.
   var fitting = 0, most = remaining, units = remaining
   while fitting < most {
+    invariant best.units <= remaining
+      and builds(best.lines, best.units, order, book, context, old shelf)
+
+    spec before = shelf
     trial = draft(book, order, context, units, ties, edit shelf)
     put_back_lines(edit shelf, trial.lines)
     if trial.shortages.is_empty() and trial.ties == ties {
+      proof builds_from_same_stock(trial.lines, units, order, book, context, before, old shelf)
       best = trial
       fitting = units
     } else {
@@ -123,7 +130,10 @@ fn draft(
   edit shelf: Shelf,
 ) -> Draft {
   claim result.units == units
-  claim if result.shortages.size == 0 { builds(result.lines, units, order, book, context) }
+  claim if result.shortages.size == 0 {
+    builds(result.lines, units, order, book, context, old shelf)
+  }
+
   claim every item: Text {
     shelf.left(item) + used(result.lines, item) == (old shelf).left(item)
   }
