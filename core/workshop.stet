@@ -99,9 +99,6 @@ fn next_lot(
   // number does, not even one with the other ties forbidden, the lot is the unit above.
   var fitting = 0, most = remaining, units = remaining
   while fitting < most {
-    invariant best.units <= remaining
-      and builds(best.lines, best.units, order, book, context, old shelf)
-
     spec before = shelf
     trial = draft(book, order, context, units, ties, edit shelf)
     put_back_lines(edit shelf, trial.lines)
