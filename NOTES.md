@@ -1,10 +1,11 @@
 # Notes
 
 ## Open questions about the spec
-- **What if not even one unit fits a lot?** Where ties compete for scarce stock, a tie that fails can
-  give another a second turn. So, rarely, one unit makes a tie as a plain list, and doesn't once the
-  other ties are forbidden. If the search then finds no number that fits, the lot is that one unit,
-  as its plain list planned it. The alternative is to leave unbuilt a unit that could be built.
+- **What if not even one unit fits a lot?** Where ties compete for scarce stock, a tie that fails
+  can give another a second turn. So, rarely, one unit makes a tie as a plain list, and doesn't once
+  the other ties are forbidden. If the search then finds no number that fits, the lot is that one
+  unit, as its plain list planned it. The alternative is to leave unbuilt a unit that could be
+  built.
 
 ## Rules that must always hold
 1. A one-way substitution is never used backward.

@@ -2,7 +2,8 @@
 
 A Stet package that chooses replacements for unavailable parts, ingredients or resources. Give it
 ranked substitution rules, a list of needs, a context and the stock on hand. It returns a revised
-list with each substitution's chain, and whatever remains short.
+list with each substitution's chain, and whatever remains short. It can also fill
+[orders](#orders) in whole units.
 
 Add it to your program with `stet add PATH/TO/THIS/FOLDER local/standin`.
 
@@ -84,6 +85,76 @@ You're never short of something that allowed, untied rules could cover from plen
 whatever scraps of other items there are. Plentiful means more than any plan could use. Where every
 item is plentiful or out of stock, no untied need gets a longer chain than it has to.
 
+## Orders
+
+`plan_orders(book, orders, context, stock)` builds whole units. An `Order` has a number of `units`,
+the `needs` of one unit, and optionally a `context` of tags for its needs alone, as in
+`Order(2, needs, ["e-bike"])`.
+
+```stet
+import local/standin { Amount, Need, Order, Quantity, Rule, Rulebook }
+
+fn main() {
+  book = Rulebook([
+    Rule { name: "shift", from: Amount("shifter10"), to: [Amount("shifter11")], tie: "11-speed" },
+    Rule { name: "gears", from: Amount("cassette10"), to: [Amount("cassette11")], tie: "11-speed" },
+  ])
+
+  orders = [Order(10, [Need("shifter10", 1), Need("cassette10", 1)])]
+  stock: Map<Text, Quantity> =
+    Map.of_pairs([("shifter10", 7), ("cassette10", 10), ("shifter11", 2), ("cassette11", 2)])
+
+  for outcome in standin.plan_orders(book, orders, [], stock).outcomes {
+    for lot in outcome.lots {
+      Console.print("build {lot.units}, with the ties [{lot.ties.join(", ")}]")
+      for line in lot.lines { Console.print("  {line}") }
+    }
+
+    Console.print("{outcome.unbuilt} unbuilt")
+    for short in outcome.shortages { Console.print("  short of {short.quantity} {short.item}") }
+  }
+}
+```
+
+```text
+build 7, with the ties []
+  7 shifter10
+  7 cassette10
+build 2, with the ties [11-speed]
+  2 shifter11 for 2 shifter10 [shift]
+  2 cassette11 for 2 cassette10 [gears]
+1 unbuilt
+  short of 1 shifter10
+```
+
+It returns the `leftover` stock, and `outcomes`, one for each order, with:
+- `lots`, in turn. Each has its `units`, the names of its `ties` in alphabetical order, and `lines`.
+- `unbuilt`, the number of units that are in no lot, and their `shortages`.
+
+A line's or a shortage's `need` is a position within its order. If an order's units times one of its
+quantities is more than an Int holds, the call fails with an `OrderTooLarge`, whose `order` is that
+order's position.
+
+Orders are filled in the order given, each from what the earlier ones leave. So an earlier order may
+take, as a stand-in, what a later one lists. Each is built in lots:
+1. One unit is planned as a plain list. If it's short, the order's remaining units are unbuilt.
+   Otherwise the ties that it makes are the next lot's.
+2. A number of units fits if, as one plain list with no other tie allowed, they make all those ties
+   and nothing is short. That plan is the lot's, so rounding happens once for the lot.
+3. The lot is all the remaining units if they fit, or else a number that fits where one more
+   wouldn't. So it goes on by untied stand-ins, even those that rank below another tie.
+
+A tie binds within a lot, and never across lots or orders. An order of no units has no lots, and any
+other that needs nothing is one lot with no lines.
+
+The shortages are a buying list, and count on nothing twice. After every order has had its turn,
+each order's unbuilt units are planned on paper as one plain list. That uses the leftover, less what
+earlier orders' unbuilt units took on paper, and doesn't change `leftover`.
+
+**Where ties or needs compete, unbuilt units may show no shortage,** since the plan on paper has
+other quantities and other stock, and may choose differently. So go by `unbuilt` to see whether an
+order is complete.
+
 ## Limits
 
 A plan follows your priorities, and isn't an optimizer. So where stock is scarce, a shortage doesn't
@@ -109,6 +180,13 @@ families of ten items, 50,000 needs took under half a second, and so did one cha
 With 3,000 random rules and kits all looping into each other, 500 needs took up to 2 seconds. Ties
 add to that, since the needs that are still short are searched again after one is made.
 
+A lot costs two plain plans if all the remaining units fit, and otherwise one more for each halving
+of their number: about 9 in all for 100 units, and 32 for a billion. The stock isn't copied for
+those. A thousand orders for 100 units of 20 needs, with 50,000 items in stock, took from 0.1 to about 2
+seconds, the longest with eleven lots each. An order for a billion units usually takes milliseconds.
+It can take over a second where one plain plan is slow: about 2 seconds at worst with 300 random
+rules looping among 100 items, and 8 beside a dead end of 400,000 steps.
+
 Some unusual rules cost much more, so don't plan with rules from someone you don't trust:
 - Time is quadratic in the stand-ins that one need uses, and in ties that each wait for stock from
   the next. 20,000 such stand-ins took 1 second, and 2,000 such ties took 5.
@@ -118,6 +196,8 @@ Some unusual rules cost much more, so don't plan with rules from someone you don
   about 10.
 - Where two parts of a kit lead to the same next kit, the chains double at each level, for as long
   as the stock lasts. 22 such levels took 17 seconds, even though the need ended up short.
+- An order can have a lot for every unit, if one unit makes a tie that several wouldn't, and the
+  stock that causes this is always freed again by another tie.
 - No limit is set on a chain's length, but following one is recursive. With a program's default
   stack, it panics at about 130,000 steps, and `stet build --stack` gives it more. That only happens
   where a need is still short after every shorter chain, and there's stock that far away. Rules that
@@ -139,9 +219,18 @@ For any rules, needs, context and stock, in every plan that's returned:
 - Each need gets as much of its own item as the earlier needs for that item leave, unless a tie
   replaces it.
 
-The proofs stop there. They don't say which stand-in is chosen, or that one is found at all. A tie
-binds the list's own needs, so an item that it replaced may still be used as a stand-in. The proofs
-cover the `Plan` and not how a line prints, and say nothing of a call that doesn't return.
+For any orders:
+- An order's lots and unbuilt units add up to what was ordered.
+- Each lot covers all that its units need. Its lines keep the rules above, as one list that's
+  planned from what the earlier lots leave.
+- All the lots together never use more than is in stock, and `leftover` is exactly the rest. So
+  unbuilt units take nothing.
+- The call fails just when an order is too large, and names the first that is.
+
+The proofs stop there. They don't say which stand-in is chosen, or that one is found or a unit is
+built at all. A tie binds the list's own needs, so an item that it replaced may still be used as a
+stand-in. The proofs cover what's returned and not how a line prints, and say nothing of a call that
+doesn't return.
 
 ## What's only tested
 
@@ -155,6 +244,9 @@ cover the `Plan` and not how a line prints, and say nothing of a call that doesn
   Int, no need is short while an untied rule's whole kit for it is left over. With one-for-one
   rules, the same is tested for chains. With chains of kits, the plain planner finds nothing in what
   a short need left, on 20,000 problems.
+- **Each lot's size and `ties`, and the orders' shortages.** They have examples, and the lots of
+  8,000 small random workshops are checked against the plain planner.
+- **That what an order builds never depends on the orders after it.**
 - **That a chain never comes back to an item,** and that lines are in the order of the needs.
 - **That `Rulebook` accepts rules that make sense,** and names the right fault in the others.
 - **That planning finishes, without a panic.** That includes a chain of 100,000 steps, dead ends of

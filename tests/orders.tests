@@ -218,3 +218,11 @@ test "where needs compete, unbuilt units may show no shortage" {
   expect described(produce(rules, [order(1, "a, b"), order(1, "z")], "x, y, z"))
     == ["1 unbuilt", "1 of (1 z)"]
 }
+
+test "a tie that only a single unit would make gives a lot for each unit" {
+  // One a holds the s when b has its turn. More than one a make their tie first, which frees it.
+  ties = [tied("a > x", "t"), tied("g > x", "t"), tied("b > x", "u"), tied("h > x", "u")]
+  rules = rules_of("a > s; 9 b > s") + ties
+  expect ties_by_lot(produce(rules, [order(3, "a, b, g, h")], "s, 9 h, 99 x"))
+    == ["1: t u", "1: t u", "1: t u"]
+}
