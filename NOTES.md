@@ -1,11 +1,10 @@
 # Notes
 
 ## Open questions about the spec
-- **What if not even one unit fits a lot?** Where ties compete for scarce stock, a tie that fails
-  can give another a second turn. So, rarely, one unit makes a tie as a plain list, and doesn't once
-  the other ties are forbidden. If the search then finds no number that fits, the lot is that one
-  unit, as its plain list planned it. The alternative is to leave unbuilt a unit that could be
-  built.
+- **May a tie replace a need that has a limit below its quantity?** A tie replaces the whole of
+  every need for its items, which would pass that limit. So the tie is left alone, even for the
+  other needs for that item, and even if the limit is enough for what's missing. The alternative is
+  to let a tie replace part of a need, which would break rule 3.
 
 ## Rules that must always hold
 1. A one-way substitution is never used backward.
@@ -15,14 +14,16 @@
 5. A substitution is never made in a context that its rule doesn't allow.
 6. Everything I need is either covered, at the full ratio and with the whole kit, or reported short.
 7. I'm never short of something that allowed, untied rules could cover from plentiful items alone,
-   whatever scraps of other items there are.
+   whatever scraps of other items there are. For a need with a limit, that holds up to the limit.
 8. Where every item is either plentiful or out of stock, no untied need gets a longer chain than it
-   has to.
+   has to, for as much of it as may be replaced.
 9. Rules that lead to no stock never cause a panic, however many there are.
 10. A unit is built whole or takes no stock. An order's lots and unbuilt units add up to what was
     ordered, and each lot keeps rules 1 to 9 as a list of its own.
 11. All the lots together never use more than is in stock, and the leftover is exactly the rest.
 12. What an order builds never depends on the orders after it.
+13. Stand-ins never cover more of a need than its limit, in a list or in a lot.
+14. Where no need has a limit below its quantity, every answer is as it would be with no limits.
 
 ## Other rules
 The owner has settled these:
@@ -42,6 +43,12 @@ The owner has settled these:
 - A tie binds within a lot, and never across lots or orders.
 - A lot goes on by untied stand-ins, even those that rank below a tie that it doesn't make.
 - Orders' shortages never count on the same stock twice, and unbuilt units may show none.
+- Rarely, one unit makes a tie as a plain list, and doesn't once the other ties are forbidden. If no
+  number of units then fits, the lot is that one unit, as its plain list planned it.
+- A limit counts all of one need's chains together, in the needed item's units, and not its own
+  item. It doesn't change the order in which needs get their own items.
+- In an order, a limit is for one unit. It's multiplied by a lot's units, or by the unbuilt ones,
+  and is never a reason for the call to fail.
 
 These are the package's own:
 - A rule that would call for more of a part than an Int holds replaces only as much as fits.
@@ -55,6 +62,7 @@ These are the package's own:
 - A need that's still short may trade a stand-in for a better one that a tie has freed. What it
   gives up is offered to the whole list. After a second round of such trades, every need keeps the
   stand-ins that it has, so that planning ends.
+- A need that has reached its limit keeps its stand-ins, as a covered one does, though it's short.
 - Orders' positions count from 0, as needs' do. If several orders are too large, the error gives the
   first.
 - Where several numbers of units fit and one more wouldn't, a lot may be any of them. So two lots in
