@@ -46,7 +46,8 @@ pub fn Job.new(
 
 pub fn Job.search_for(self, need: Size) -> Search { Search(@book, @context + @needs[need].context) }
 
-// Returns none if the tie isn't allowed, or one of its rules has nothing to replace.
+// Returns none if the tie isn't allowed, one of its rules has nothing to replace, or a limit keeps
+// one of its needs from being wholly replaced.
 pub fn Job.members(self, tie: Tie) -> List<Member>? {
   claim if result is some(found) { @are_members(found) and @are_all_of(found, tie) }
 
@@ -63,6 +64,7 @@ pub fn Job.members(self, tie: Tie) -> List<Member>? {
         links[..at].has(member.link) or (member.link == link and needs[..next].has(member.need))
       }
 
+      if @needs[need].target(own: 0) < @needs[need].quantity { return none }
       members.push(Member { need, link })
     }
   }

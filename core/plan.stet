@@ -12,10 +12,23 @@ pub data Need {
   quantity: Quantity,
   // What the item is for. These tags are added to the list's context, for this need alone.
   context: List<Text> = [],
+  // The most of the quantity that stand-ins may cover, by all their chains together.
+  limit: Quantity? = none,
 }
 
-pub fn Need.new(take item: Text, quantity: Quantity, take context: List<Text> = []) -> Need {
-  Need { item, quantity, context }
+pub fn Need.new(
+  take item: Text,
+  quantity: Quantity,
+  take context: List<Text> = [],
+  limit: Quantity? = none,
+) -> Need {
+  Need { item, quantity, context, limit }
+}
+
+// Returns how much of the need may be covered in all, if it has this much of its own item.
+internal fn Need.target(self, own: Quantity) -> Quantity {
+  limit = @limit else return @quantity
+  own + min(limit, @quantity - own)
 }
 
 // One substitution in a chain. With a kit, `to` is the part that the chain goes through.

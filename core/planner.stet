@@ -81,7 +81,7 @@ pub fn make_plan(job: Job, take items: Map<Text, Quantity>) -> Plan {
   plan
 }
 
-// Gives each need that's short a turn, and returns whether any of them gave up a stand-in.
+// Gives a turn to each need that may take more, and returns whether any of them gave up a stand-in.
 fn Planner.run_pass(edit self, job: Job) -> Bool {
   proved require @is_sound(job)
   claim @is_sound(job) and every item: Text { @stock(item) == (old self).stock(item) }
@@ -90,7 +90,7 @@ fn Planner.run_pass(edit self, job: Job) -> Bool {
   @forget_tries()
   var gave_back = false
   for at, need in job.needs {
-    if @supplies[at].covered() == need.quantity { continue }
+    if @supplies[at].covered() == need.target(@supplies[at].from_stock) { continue }
     before = @supplies[at].stand_ins()
     @substitute(job, at)
     if before.items.is_empty() { continue }
@@ -101,13 +101,14 @@ fn Planner.run_pass(edit self, job: Job) -> Bool {
   gave_back
 }
 
-// Takes what is one step from the need, then what is two, and so on, until it's covered.
+// Takes what is one step from the need, then what is two, and so on, until it's covered or has
+// reached its limit.
 fn Planner.substitute(edit self, job: Job, need: Size) {
   proved require @is_sound(job)
   claim @is_sound(job) and every item: Text { @stock(item) == (old self).stock(item) }
   claim keeps_shares(old @supplies, @supplies, job.book, job.needs)
 
-  quantity = job.needs[need].quantity
+  target = job.needs[need].target(@supplies[need].from_stock)
   links = job.book.links_from(job.needs[need].item)
   untied = links.filter(id => job.book.link(id).rule.tie is none)
   var search = job.search_for(need), length = 1
@@ -116,19 +117,19 @@ fn Planner.substitute(edit self, job: Job, need: Size) {
 
     var next_tie = endless
     for id in links {
-      if @supplies[need].covered() == quantity { return }
+      if @supplies[need].covered() == target { return }
       if job.book.link(id).tie() is some(tie) {
         next_tie = min(next_tie, @try_tie(job, tie, length))
       } else {
         spec earlier = self
-        search.apply(edit @shelf, edit @supplies[need], id, quantity, length)
+        search.apply(edit @shelf, edit @supplies[need], id, target, length)
         prove every other: Tie {
           if is_begun(other, job.book, @supplies) { is_begun(other, job.book, earlier.supplies) }
         }
       }
     }
 
-    if @supplies[need].covered() == quantity { return }
+    if @supplies[need].covered() == target { return }
     length = min(next_tie, search.end_round(@shelf, @supplies[need], untied, length))
   }
 }
