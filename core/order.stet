@@ -5,7 +5,7 @@ import ./rule { Positive, Quantity }
 
 pub data Order {
   units: Quantity,
-  // What one unit needs.
+  // What one unit needs. A need's limit is for one unit too.
   needs: List<Need>,
   // These tags are added to the context, for this order's needs alone.
   context: List<Text> = [],
@@ -21,7 +21,12 @@ internal fn Order.is_too_large(self) -> Bool {
 
 // Returns the plain list for this many of the order's units.
 internal fn Order.needs_for(self, units: Quantity) -> List<Need> {
-  @needs.map(need => Need { ..need, quantity: need.quantity * units })
+  // A limit above the quantity allows no more than the quantity does, and its product may not fit.
+  @needs.map(need => Need {
+    ..need,
+    quantity: need.quantity * units,
+    limit: need.limit.map(limit => min(limit, need.quantity) * units),
+  })
 }
 
 // The units of the order at this position, times one of its quantities, don't fit in an Int.

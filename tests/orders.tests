@@ -226,3 +226,24 @@ test "a tie that only a single unit would make gives a lot for each unit" {
   expect ties_by_lot(produce(rules, [order(3, "a, b, g, h")], "s, 9 h, 99 x"))
     == ["1: t u", "1: t u", "1: t u"]
 }
+
+test "a limit is for one unit, in a lot and on paper" {
+  production = produce([rule("a > x")], [Order(10, [Need("a", 4, limit: 2)])], "14 a, 99 x")
+  expect described(production) == ["7 of (14 a, 14 x for 14 a [a>x]); 3 unbuilt; short 6 a"]
+  expect left(production) == "85 x"
+}
+
+test "no limit is too large for an order" {
+  billion = 1_000_000_000
+  orders = [Order(billion, [Need("a", 1, limit: Int.max_value())])]
+  expect described(produce([rule("a > x")], orders, "{billion} x"))
+    == ["{billion} of ({billion} x for {billion} a [a>x])"]
+  expect described(produce([rule("a > x")], orders, "x"))
+    == ["1 of (1 x for 1 a [a>x]); {billion - 1} unbuilt; short {billion - 1} a"]
+}
+
+test "no lot makes a tie that would pass a limit, and nor do unbuilt units" {
+  orders = [Order(5, [Need("a", 2), Need("b", 2, limit: 1)])]
+  expect described(produce([tied("a > x"), tied("b > y")], orders, "4 a, 10 b, 99 x, 99 y"))
+    == ["2 of (4 a, 4 b); 3 unbuilt; short 6 a"]
+}
