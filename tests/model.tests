@@ -71,7 +71,9 @@ fn Way.calls_for(self, part: Amount, replaced: Int) -> Int {
   (replaced * part.quantity).ceil_div(@from.quantity)
 }
 
-fn Found.total(self) -> Int { @own + @uses.values().sum(use => use.replaced) }
+fn Found.replaced(self) -> Int { @uses.values().sum(use => use.replaced) }
+
+fn Found.total(self) -> Int { @own + @replaced() }
 
 fn Model.query_for(self, need: Size, steps: Int) -> Query {
   Query { tags: @world.context + @world.needs[need].context, steps }
@@ -100,12 +102,20 @@ fn Model.serve(edit self, edit found: List<Found>, need: Size) {
     for at, way in copy @ways {
       if way.from.item != found[need].item or found[need].total() == quantity { continue }
       if way.rule.tie is none {
-        @use_most(edit found[need], at, quantity, @query_for(need, steps))
+        @serve_by(edit found[need], need, at, steps)
       } else {
         @try_tie(edit found, way, steps)
       }
     }
   }
+}
+
+// Gives a need stand-ins by one way, until it's covered or they reach its limit.
+fn Model.serve_by(edit self, edit found: Found, need: Size, way: Size, steps: Int) {
+  var more = @world.needs[need].quantity - found.total()
+  if @world.needs[need].limit is some(limit) { more = min(more, limit - found.replaced()) }
+
+  @use_most(edit found, way, found.total() + more, @query_for(need, steps))
 }
 
 fn Model.try_tie(edit self, edit found: List<Found>, first: Way, longest: Int) {
@@ -128,9 +138,7 @@ fn Model.try_tie(edit self, edit found: List<Found>, first: Way, longest: Int) {
   }
 
   for steps in 1..=longest {
-    for (need, way) in members {
-      trial.use_most(edit redone[need], way, @world.needs[need].quantity, @query_for(need, steps))
-    }
+    for (need, way) in members { trial.serve_by(edit redone[need], need, way, steps) }
   }
 
   if members.all(((need, _)) => redone[need].total() == @world.needs[need].quantity) {

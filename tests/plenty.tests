@@ -1,6 +1,7 @@
 // Judges plans for large webs of rules by what the plentiful items alone could cover.
 
 import standin { Amount, Need, Rule }
+import ./random { own_item_for }
 import ./worlds { World, plenty }
 
 test "no need is short of what plentiful items could cover, whatever scraps there are" {
@@ -33,6 +34,30 @@ test "where items are plentiful or out of stock, no chain is longer than it has 
       expect lengths.max() == fewest_steps(world, need)
     }
   }
+}
+
+test "plentiful items cover as much as a limit allows, by the shortest chains if there's no scrap" {
+  set_time_limit(120s)
+  (most, has_scraps) = (each(1, 3), each(false, true))
+  var stopped = 0
+  for seed in 0..100 {
+    web = World.of_web(seed, most).with_limits(seed)
+    world = if has_scraps { web.with_scraps(seed) } else { web }
+    plan = world.plan()
+    for at, need in world.needs {
+      steps = fewest_steps(world, need) else continue
+      missing = need.quantity - own_item_for(plan, at)
+      allowed = min(missing, need.limit else missing)
+      short = plan.shortages.first_where(shortage => shortage.need == at)?.quantity else 0
+      expect short == missing - allowed
+      if allowed == 0 { continue }
+      if short > 0 { stopped += 1 }
+      lengths = plan.lines.filter(line => line.need == at).map(line => line.chain.size)
+      expect has_scraps or lengths.max() == steps
+    }
+  }
+
+  expect stopped > 30
 }
 
 // Returns the least length at which plentiful items alone cover a need, if they ever do. The world

@@ -54,6 +54,27 @@ test "through long chains, loops and kits, the plan is the model's if stock can'
   }
 }
 
+test "with limits, the plan is the model's" {
+  set_time_limit(120s)
+  kind = each(0..3)
+  var changed = 0
+  for seed in 0..5_000 {
+    unlimited = match kind {
+      0 => World(seed).with_separate_parts(seed)
+      1 => World.of_ties(seed).one_for_one()
+      else => World.of_chains(seed, most: 3).with_separate_parts(seed)
+    }
+
+    world = unlimited.with_limits(seed)
+    plan = world.plan()
+    expect plan == model_plan(world)
+    if plan != unlimited.plan() { changed += 1 }
+  }
+
+  // The limits have to make a difference.
+  expect changed > 200
+}
+
 test "through long chains, loops and kits, the model finds nothing in what a short need left" {
   set_time_limit(120s)
   for seed in 0..world_count {

@@ -59,13 +59,34 @@ test "planning through many layers of kits ends, and reaches all of the stock" {
 
 // `stet test --for 5m` gives this one new seeds, to look beyond the fixed ones.
 test "the plans for any seed keep the rules" (seed: Size) {
-  for world in [
+  for world in worlds(seed) {
+    for one in [world, world.with_limits(seed)] { judge(one, one.plan()) }
+  }
+}
+
+fn worlds(seed: Size) -> List<World> {
+  [
     World(seed),
     World.of_ties(seed).with_separate_parts(seed),
     World.of_trades(seed),
     World.of_chains(seed, most: 3),
-  ] {
-    judge(world, world.plan())
+  ]
+}
+
+test "plans keep the rules where needs have limits" {
+  set_time_limit(120s)
+  for seed in 0..3_000 {
+    for world in worlds(seed) {
+      limited = world.with_limits(seed)
+      judge(limited, limited.plan())
+    }
+  }
+}
+
+test "limits that are no less than their quantities change no plan" {
+  set_time_limit(120s)
+  for seed in 0..2_000 {
+    for world in worlds(seed) { expect world.with_loose_limits(seed).plan() == world.plan() }
   }
 }
 
@@ -112,19 +133,26 @@ pub fn judge(world: World, plan: Plan) {
     expect short.size <= 1 and short.all(shortage => shortage.item == need.item)
     covered = judge_cover(world, plan.lines.filter(line => line.need == at), need.item, depth: 0)
     expect covered + short.sum(shortage => shortage.quantity) == need.quantity
+    replaced = covered - own_item_for(plan, at)
+    if need.limit is some(limit) { expect replaced <= limit }
+    if not short.is_empty() { judge_shortage(world, plan, need, replaced) }
   }
 
   for line in plan.lines {
     judge_chain(world, line)
     for step in line.chain { judge_tie(world, plan, step) }
   }
-
-  for shortage in plan.shortages { judge_shortage(world, plan, world.needs[shortage.need]) }
 }
 
-// Neither the item itself is left over, nor a whole kit that an untied rule could use for it.
-fn judge_shortage(world: World, plan: Plan, need: Need) {
+pub fn own_item_for(plan: Plan, need: Size) -> Int {
+  plan.lines.filter(line => line.need == need and line.chain.is_empty()).sum(line => line.quantity)
+}
+
+// The item itself isn't left over. Unless the need has reached its limit, nor is a whole kit that
+// an untied rule could use for it.
+fn judge_shortage(world: World, plan: Plan, need: Need, replaced: Int) {
   expect (plan.leftover.get(need.item) else 0) == 0
+  if need.limit == replaced { return }
   for rule in world.rules.filter(rule => rule.tie is none and is_allowed(world, need, rule)) {
     if rule.from.item == need.item {
       expect not rule.to.all(part => is_left(plan, rule, rule.from, part))
@@ -219,6 +247,9 @@ test "huge quantities and ratios keep the rules too" {
     for item in world.stock.keys() { world.stock[item] = sizes[rng.below(7)] }
     plan = world.plan()
     judge(world, plan)
+    var limited = copy world
+    for edit need in limited.needs { need.limit = sizes[rng.below(7)] }
+    judge(limited, limited.plan())
     shortages += plan.shortages.count(shortage => shortage.quantity > 1 << 32)
     for line in plan.lines {
       kits += line.chain.count(

@@ -189,6 +189,26 @@ pub fn World.with_plenty(take self) -> World {
   self
 }
 
+// Gives half of the needs a limit, from 0 to a little more than their quantity.
+pub fn World.with_limits(take self, seed: Size) -> World {
+  var rng = random.new(u64(seed) + (1 << 60))
+  for edit need in @needs {
+    if rng.below(2) == 0 { need.limit = rng.below(need.quantity + 3) }
+  }
+
+  self
+}
+
+// Gives every need a limit of its quantity or more.
+pub fn World.with_loose_limits(take self, seed: Size) -> World {
+  var rng = random.new(u64(seed) + (1 << 60))
+  for edit need in @needs {
+    need.limit = [need.quantity, need.quantity + 1, Int.max_value()][rng.below(3)]
+  }
+
+  self
+}
+
 pub fn World.one_for_one(take self) -> World {
   for edit rule in @rules {
     rule.from.quantity = 1
