@@ -43,7 +43,9 @@ fn Shop.produce(self) -> Production {
 fn Shop.list(self, order: Order, units: Int, stock: Map<Text, Quantity>) -> World {
   World {
     rules: @world.rules,
-    needs: order.needs.map(need => Need(need.item, need.quantity * units, need.context)),
+    needs: order.needs.map(need => {
+      Need(need.item, need.quantity * units, need.context, need.limit.map(limit => limit * units))
+    }),
     context: @world.context + order.context,
     stock,
   }
@@ -100,7 +102,7 @@ fn Shop.compare_with_model(self, production: Production) {
 
 test "lots, shortages and the leftover are as the model says" {
   set_time_limit(120s)
-  with_ties = each(false, true)
+  (with_ties, with_limits) = (each(false, true), each(false, true))
   var changes = 0, tied = 0, partly_built = 0
   for seed in 0..4_000 {
     world = if with_ties {
@@ -109,7 +111,7 @@ test "lots, shortages and the leftover are as the model says" {
       World(seed).with_separate_parts(seed)
     }
 
-    shop = Shop(world, seed)
+    shop = Shop(if with_limits { world.with_limits(seed) } else { world }, seed)
     production = shop.produce()
     shop.compare_with_model(production)
     for outcome in production.outcomes {
@@ -158,6 +160,35 @@ test "with any kits and any number of units, each lot keeps the rules of a plain
   for seed in 0..count {
     for shop in shops(seed, scale) { shop.judge_lots(shop.produce()) }
   }
+}
+
+test "with any kits and any number of units, no lot passes its limits" {
+  set_time_limit(120s)
+  (scale, count) = each((4, 1_000), (1_000_000_000, 100))
+  for seed in 0..count {
+    for shop in shops(seed, scale) {
+      limited = shop.with_needs(world => world.with_limits(seed))
+      limited.judge_lots(limited.produce())
+    }
+  }
+}
+
+test "limits that are no less than their quantities change no order's outcome" {
+  set_time_limit(120s)
+  for seed in 0..500 {
+    for shop in shops(seed, scale: 4) {
+      expect shop.with_needs(world => world.with_loose_limits(seed)).produce() == shop.produce()
+    }
+  }
+}
+
+// Gives each order the needs that `change` makes of its own.
+fn Shop.with_needs(take self, change: fn(World) -> World) -> Shop {
+  for edit order in @orders {
+    order.needs = change(World { ..@world, needs: order.needs }).needs
+  }
+
+  self
 }
 
 test "what an order builds doesn't depend on the orders after it" {
