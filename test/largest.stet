@@ -44,9 +44,16 @@ fn serve_many_families() {
   }
 
   needs = List.filled_by(50_000, at => Need("{at % 3_000}.{at / 3_000 % 10}", 2))
-  plan = standin.plan(Rulebook(rules), needs, [], stock)
+  book = Rulebook(rules)
+  plan = standin.plan(book, needs, [], stock)
   if plan.lines.size != 30_000 or plan.shortages.size != 20_000 {
     panic("each family should have served ten needs")
+  }
+
+  // Two needs in each family have their own item, and the other 44,000 stop at their limit.
+  limited = standin.plan(book, needs.map(need => Need { ..need, limit: 1 }), [], stock)
+  if limited.lines.size != 50_000 or limited.shortages.size != 44_000 {
+    panic("with limits, the stock should have reached every need")
   }
 }
 
@@ -70,6 +77,25 @@ fn fill_many_orders(count: Size, units: Quantity) {
   }
 }
 
+// Half of each need may be replaced, and its own item is enough for the rest of 7 units in 10.
+fn fill_limited_orders(count: Size, units: Quantity) {
+  var rules = List<Rule>(), stock = Map<Text, Quantity>()
+  for at in 0..25_000 {
+    rules.push(one_for_one("old{at}", "new{at}"))
+    stock["old{at}"] = units / 10 * 14
+    stock["new{at}"] = units * 4
+  }
+
+  orders = List.filled_by(count, order => {
+    Order(units, List.filled_by(20, at => Need("old{order * 20 + at}", 4, limit: 2)))
+  })
+
+  production = standin.plan_orders(Rulebook(rules), orders, [], stock)
+  if production.outcomes.any(outcome => outcome.unbuilt != units / 10 * 3) {
+    panic("the limits should have left 3 units in 10 unbuilt")
+  }
+}
+
 fn main() {
   follow_long_chain()
   pass_over_dead_end(200_000)
@@ -79,4 +105,6 @@ fn main() {
   serve_many_families()
   fill_many_orders(1_000, units: 100)
   fill_many_orders(1, units: 1_000_000_000)
+  fill_limited_orders(1_000, units: 100)
+  fill_limited_orders(1, units: 1_000_000_000)
 }
