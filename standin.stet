@@ -4,6 +4,7 @@ pub module
 
 import ./core/cover { accounts_for }
 import ./core/job { Job }
+import ./core/limits { gives_only_named, keeps_limits }
 import ./core/lots { answer_all, overflows, used_by_orders }
 import ./core/order as ordering
 import ./core/plan as plans { used }
@@ -54,6 +55,12 @@ pub fn plan(book: Rulebook, needs: [Need], context: [Text], stock: Map<Text, Qua
 
   // Replacements tied together are made completely or left alone.
   claim keeps_ties(result, book, needs)
+
+  // Stand-ins never cover more of a need than its limit.
+  claim keeps_limits(result, needs)
+
+  // Whoever accepts only the item that they named is never given another.
+  claim gives_only_named(result.lines, needs)
 
   // The lines never use more than is in stock, and the leftover is exactly the rest.
   claim every item: Text { used(result.lines, item) <= (stock.get(item) else 0) }

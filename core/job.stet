@@ -137,18 +137,22 @@ pub fn Job.covers_all(self, members: [Member], supplies: [Supply]) -> Bool {
   true
 }
 
-// The supply is of the need's item, keeps to the rules, and covers no more than is needed.
+// The supply is of the need's item, keeps to the rules and the need's limit, and covers no more
+// than is needed.
 pub spec fn Job.fits(self, need: Int, supply: Supply) -> Bool {
   0 <= need < @needs.size
     and supply.item == @needs[need].item
     and supply.total() <= @needs[need].quantity
+    and @needs[need].allows(supply.total() - supply.from_stock)
     and supply.is_sound(@book, @context + @needs[need].context)
 }
 
-// Each link is for its need's item, and no need is listed twice.
+// Each link is for its need's item, each need may be wholly replaced, and none is listed twice.
 pub spec fn Job.are_members(self, members: [Member]) -> Bool {
   (every member in members {
-    member.need < @needs.size and @book.replaces(member.link, @needs[member.need].item)
+    member.need < @needs.size
+      and @book.replaces(member.link, @needs[member.need].item)
+      and @needs[member.need].allows(@needs[member.need].quantity)
   })
     and every i in 0..members.size {
       every j in 0..i { members[i].need != members[j].need }

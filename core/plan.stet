@@ -1,6 +1,7 @@
 // What the caller asks for, and the revised list that answers it.
 
 import ./cover { accounts_for, add_kit, add_part, are_parts, cover, lines_of, short_of }
+import ./limits { gives_only_named, keeps_limits }
 import ./rule { Amount, Positive, Quantity }
 import ./rulebook { Link, Rulebook }
 import ./shares { unreplaced }
@@ -79,9 +80,11 @@ pub fn write_up(
     supply.item == needs[at].item
       and supply.is_sound(book, context + needs[at].context)
       and supply.total() <= needs[at].quantity
+      and needs[at].allows(supply.total() - supply.from_stock)
   }
 
   claim accounts_for(result, book, needs)
+  claim keeps_limits(result, needs) and gives_only_named(result.lines, needs)
   claim every at, supply in supplies { unreplaced(result.lines, at) == supply.from_stock }
   claim every item: Text { used(result.lines, item) == held(supplies, item) }
   claim is_written_from(result, book, needs, supplies)
@@ -248,3 +251,9 @@ pub spec fn Step.applies(self, link: Link) -> Bool {
 }
 
 internal spec fn Need.asks_for(self, item: Str) -> Bool { @item == item and @quantity > 0 }
+
+// Whether stand-ins may cover this much of the need.
+internal spec fn Need.allows(self, replaced: Int) -> Bool {
+  limit = @limit else return true
+  replaced <= limit
+}

@@ -3,6 +3,7 @@
 import ./cover { accounts_for }
 import ./job { Job, Member }
 import ./length { Length, endless }
+import ./limits { gives_only_named, keeps_limits }
 import ./plan { Plan, used, write_up }
 import ./rule { Quantity }
 import ./rulebook { LinkId, Tie }
@@ -30,6 +31,7 @@ pub fn make_plan(job: Job, take items: Map<Text, Quantity>) -> Plan {
   claim accounts_for(result, job.book, job.needs)
   claim gives_shares(result, job.book, job.needs, stock)
   claim keeps_ties(result, job.book, job.needs)
+  claim keeps_limits(result, job.needs) and gives_only_named(result.lines, job.needs)
   claim every line in result.lines { line.obeys(job.book, job.needs, job.context) }
   claim every item: Text {
     used(result.lines, item) + (result.leftover.get(item) else 0) == (stock.get(item) else 0)
