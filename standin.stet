@@ -88,7 +88,7 @@ pub fn plan_orders(
   }
 
   // An order's lots and unbuilt units add up to what was ordered. Each lot is built whole, and
-  // keeps to the rules and their ties as a plain list does.
+  // keeps to the rules and their ties as a plain list does, and to each limit times its units.
   claim if succeeds {
     answer_all(result.outcomes, orders, book, context, Shelf { items: stock })
   }

@@ -12,6 +12,16 @@ pub spec fn keeps_limits(plan: Plan, needs: [Need]) -> Bool {
   }
 }
 
+// The lines are for this many units, each with these needs. A lot has no shortage, so stand-ins
+// cover all that a need's own item doesn't.
+pub spec fn keeps_unit_limits(lines: [Line], units: Int, needs: [Need]) -> Bool {
+  every at, need in needs {
+    if need.limit is some(limit) {
+      need.quantity * units - unreplaced(lines, at) <= limit * units
+    }
+  }
+}
+
 // A need with a limit of 0 gets only the item that it names.
 pub spec fn gives_only_named(lines: [Line], needs: [Need]) -> Bool {
   every line in lines {

@@ -1,6 +1,7 @@
 // What it means for lots to fill an order. These definitions are only used by claims.
 
 import ./cover { accounts_for }
+import ./limits { gives_only_named, keeps_unit_limits }
 import ./order { Lot, Order, Outcome }
 import ./plan { Line, Need, Plan, used }
 import ./rulebook { Rulebook }
@@ -59,6 +60,8 @@ pub spec fn builds(
   shelf: Shelf,
 ) -> Bool {
   (every line in lines { line.obeys(book, order.needs, context + order.context) })
+    and keeps_unit_limits(lines, units, order.needs)
+    and gives_only_named(lines, order.needs)
     and any needs: List<Need> {
       any plan: Plan {
         are_multiplied(needs, order, units)
