@@ -2,8 +2,9 @@
 
 A Stet package that chooses replacements for unavailable parts, ingredients or resources. Give it
 ranked substitution rules, a list of needs, a context and the stock on hand. It returns a revised
-list with each substitution's chain, and whatever remains short. It can also fill
-[orders](#orders) in whole units.
+list with each substitution's chain, and whatever remains short. It can also
+[limit how much of a need is replaced](#limiting-a-needs-stand-ins), and fill [orders](#orders) in
+whole units.
 
 Add it to your program with `stet add PATH/TO/THIS/FOLDER local/standin`.
 
@@ -72,7 +73,8 @@ A need can add tags of its own to the context, as in `Need("butter", 90, ["pastr
 It chooses like this:
 1. Every need takes its own item from stock, before anything is used as a stand-in.
 2. In the list's order, each need that's still short takes what is one step away, then what is two
-   steps away, and so on, until it's covered. One need may mix several chains, of any lengths.
+   steps away, and so on, until it's covered or has reached its limit. One need may mix several
+   chains, of any lengths.
 3. Among chains of one length, the first step's rank and place among the rules decide, then the
    second step's, and so on.
 4. A kit is as long as the longest chain of its parts. Each part takes its own stock, and then its
@@ -83,7 +85,49 @@ It chooses like this:
 
 You're never short of something that allowed, untied rules could cover from plentiful items alone,
 whatever scraps of other items there are. Plentiful means more than any plan could use. Where every
-item is plentiful or out of stock, no untied need gets a longer chain than it has to.
+item is plentiful or out of stock, no untied need gets a longer chain than it has to. For a need
+with a limit, both hold for as much as may be replaced.
+
+## Limiting a need's stand-ins
+
+A need's `limit` is the most of it that stand-ins may cover, as a whole number of the needed item.
+Here oil may replace half of the butter, and nothing may replace an egg.
+
+```stet
+import local/standin { Amount, Need, Quantity, Rule, Rulebook }
+
+fn main() {
+  book = Rulebook([
+    Rule { name: "oil", from: Amount("butter", 5), to: [Amount("oil", 4)] },
+    Rule { name: "flax", from: Amount("egg"), to: [Amount("flax")] },
+  ])
+
+  needs = [Need("butter", 200, limit: 100), Need("egg", 3, limit: 0)]
+  stock: Map<Text, Quantity> = Map.of_pairs([("butter", 50), ("oil", 500), ("egg", 1), ("flax", 9)])
+
+  plan = standin.plan(book, needs, [], stock)
+  for line in plan.lines { Console.print("{line}") }
+  for short in plan.shortages { Console.print("short of {short.quantity} {short.item}") }
+}
+```
+
+```text
+50 butter
+80 oil for 100 butter [oil]
+1 egg
+short of 50 butter
+short of 2 egg
+```
+
+- The need's own item doesn't count toward the limit, and all of its chains count together. What's
+  still missing is an ordinary shortage, and the stock that it didn't take is there for later needs.
+- A limit of the need's quantity or more changes nothing.
+- A tie replaces the whole of every need for its items. So it's left alone if any of those has a
+  limit below its quantity.
+
+**List limited needs first.** A limit belongs to one need, and own items still go out in the list's
+order. So an earlier need for the same item may take the stock that a limited one can't do without,
+even though it could have used a stand-in.
 
 ## Orders
 
@@ -147,6 +191,9 @@ take, as a stand-in, what a later one lists. Each is built in lots:
 A tie binds within a lot, and never across lots or orders. An order of no units has no lots, and any
 other that needs nothing is one lot with no lines.
 
+A need's limit is for one unit. A lot's limit is that times its units, and so is the limit for the
+unbuilt units below. No limit, however large, makes the call fail.
+
 The shortages are a buying list, and count on nothing twice. After every order has had its turn,
 each order's unbuilt units are planned on paper as one plain list. That uses the leftover, less what
 earlier orders' unbuilt units took on paper, and doesn't change `leftover`.
@@ -173,7 +220,8 @@ always mean that no plan exists:
 The rules themselves can't say everything:
 - A tie binds only the list's own needs. Its rules may start a chain but never continue one, and an
   item that it replaced may still be a stand-in or part of a kit. It never replaces part of a need.
-- A context is only tags, so it can't cap how much is replaced.
+- A context is only tags, so it can't cap how much is replaced. A need's `limit` does that, but for
+  all of its rules together.
 
 Time depends on how many rules a short need can reach before it finds stock. With 270,000 rules in
 families of ten items, 50,000 needs took under half a second, and so did one chain of 100,000 steps.
@@ -218,11 +266,13 @@ For any rules, needs, context and stock, in every plan that's returned:
   depth, every part of its kit is there in full, as itself or as its own stand-ins.
 - Each need gets as much of its own item as the earlier needs for that item leave, unless a tie
   replaces it.
+- Stand-ins never cover more of a need than its limit. With a limit of 0, its lines are only of the
+  item that it names.
 
 For any orders:
 - An order's lots and unbuilt units add up to what was ordered.
 - Each lot covers all that its units need. Its lines keep the rules above, as one list that's
-  planned from what the earlier lots leave.
+  planned from what the earlier lots leave, with each limit times the lot's units.
 - All the lots together never use more than is in stock, and `leftover` is exactly the rest. So
   unbuilt units take nothing.
 - The call fails just when an order is too large, and names the first that is.
@@ -239,13 +289,16 @@ doesn't return.
   where a kit's parts compete for stock. That's rare in those problems. In a trial on long chains of
   kits with scarce stock, about 1 plan in 650 differed.
 - **That plentiful stock is never missed, and is reached by the shortest chain.** Random webs of 100
-  items and 300 rules are judged by what their plentiful items could cover, with and without scraps.
+  items and 300 rules are judged by what their plentiful items could cover, with and without scraps
+  and limits.
+- **That a need takes all that its limit allows,** and that a limit of its quantity or more changes
+  nothing. 15,000 more random problems, with limits, have the same plans as the plain planner's.
 - **That a stand-in isn't overlooked.** On random problems, some with quantities up to the largest
-  Int, no need is short while an untied rule's whole kit for it is left over. With one-for-one
-  rules, the same is tested for chains. With chains of kits, the plain planner finds nothing in what
-  a short need left, on 20,000 problems.
+  Int, no need is short and under its limit while an untied rule's whole kit for it is left over.
+  With one-for-one rules, the same is tested for chains. With chains of kits, the plain planner
+  finds nothing in what a short need left, on 20,000 problems.
 - **Each lot's size and `ties`, and the orders' shortages.** They have examples, and the lots of
-  8,000 small random workshops are checked against the plain planner.
+  16,000 small random workshops, half with limits, are checked against the plain planner.
 - **That what an order builds never depends on the orders after it.**
 - **That a chain never comes back to an item,** and that lines are in the order of the needs.
 - **That `Rulebook` accepts rules that make sense,** and names the right fault in the others.
