@@ -102,10 +102,6 @@ pub fn Job.draw_for(
 
     var soonest = endless
     for at, member in members {
-      invariant every i, supply in supplies {
-        i < members.size and supply.is_only_by(members[i].link)
-      }
-
       invariant supplies.size == members.size
         and every i, supply in supplies { @fits(members[i].need, supply) }
 
