@@ -5,6 +5,10 @@
   every need for its items, which would pass that limit. So the tie is left alone, even for the
   other needs for that item, and even if the limit is enough for what's missing. The alternative is
   to let a tie replace part of a need, which would break rule 3.
+- **Do old programs include one that names every field of a `Need` in a pattern?** The limit is a
+  new field, so `Need { item, quantity, context } = need` now needs a `..`, and printing a whole
+  `Need` shows its limit. Code that builds needs or reads their fields is unchanged. The alternative
+  is to pass limits beside the needs, in new calls.
 
 ## Rules that must always hold
 1. A one-way substitution is never used backward.

@@ -295,8 +295,8 @@ doesn't return.
   nothing. 15,000 more random problems, with limits, have the same plans as the plain planner's.
 - **That a stand-in isn't overlooked.** On random problems, some with quantities up to the largest
   Int, no need is short and under its limit while an untied rule's whole kit for it is left over.
-  With one-for-one rules, the same is tested for chains. With chains of kits, the plain planner
-  finds nothing in what a short need left, on 20,000 problems.
+  With one-for-one rules and no limits, the same is tested for chains. With chains of kits and no
+  limits, the plain planner finds nothing in what a short need left, on 20,000 problems.
 - **Each lot's size and `ties`, and the orders' shortages.** They have examples, and the lots of
   16,000 small random workshops, half with limits, are checked against the plain planner.
 - **That what an order builds never depends on the orders after it.**
