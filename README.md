@@ -255,32 +255,34 @@ Some unusual rules cost much more, so don't plan with rules from someone you don
 
 For any rules, needs, context and stock, in every plan that's returned:
 - A one-way substitution is never used backward.
-- A final substitution is never chained, and nothing follows a last one.
+- A `:final` substitution is never chained, and nothing follows a `:last` one.
 - Replacements tied together are made completely or left alone. If one is made, every need for any
-  of the tie's items has lines for its whole quantity, all starting with the tie's rule, and no
-  shortage.
+  of the tie's items is wholly replaced through the tie's rule. That binds only the list's own needs,
+  so a replaced item may still be used as a stand-in.
 - The revised list never uses more of anything than is in stock, and `leftover` is exactly the rest.
 - Each chain leads from the needed item to the line's item. Each step is one of your rules, is
   allowed in that need's context, and states the quantity that the rule's ratio calls for.
-- Each need's lines and shortage add up to exactly its quantity. Wherever a rule is used, at any
-  depth, every part of its kit is there in full, as itself or as its own stand-ins.
+- Whatever a need's lines don't cover is reported as its shortage, and no more than that.
+- Wherever a kit is used, every part of it is there in full, as itself or as its own stand-ins.
 - Each need gets as much of its own item as the earlier needs for that item leave, unless a tie
   replaces it.
-- Stand-ins never cover more of a need than its limit. With a limit of 0, its lines are only of the
-  item that it names.
+- Stand-ins never cover more of a need than its limit, though they're still rounded up to whole
+  numbers or batches. A need with a limit of 0 gets only the item that it names.
 
 For any orders:
 - An order's lots and unbuilt units add up to what was ordered.
-- Each lot covers all that its units need. Its lines keep the rules above, as one list that's
-  planned from what the earlier lots leave, with each limit times the lot's units.
+- Each lot covers all that its units need, from the stock that the earlier lots leave.
+- Each lot keeps the rules above, as one list. So a limit holds for the lot as a whole, multiplied
+  by its units.
 - All the lots together never use more than is in stock, and `leftover` is exactly the rest. So
   unbuilt units take nothing.
-- The call fails just when an order is too large, and names the first that is.
+- The call fails just when an order's units times one of its quantities is more than an Int holds,
+  and names the first such order.
 
 The proofs stop there. They don't say which stand-in is chosen, or that one is found or a unit is
-built at all. A tie binds the list's own needs, so an item that it replaced may still be used as a
-stand-in. The proofs cover what's returned and not how a line prints, and say nothing of a call that
-doesn't return.
+built at all. So a shortage doesn't prove that the stock can't cover it. Nor do they cover an
+order's shortages, the names in a lot's `ties`, how a line prints, or whether and how soon a call
+returns.
 
 ## What's only tested
 
