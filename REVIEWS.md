@@ -70,3 +70,111 @@ These aren't counted as bugs. The ticket, README.md or NOTES.md allows each, but
 5. **An order can have a lot for every unit.** README.md names one cause, in ties. Another is a chain
    whose middle would pass the largest Int. With `a > 2^62 b` and `2^62 b > z`, 100,000 units come as
    100,000 lots, in 3 seconds. Both causes need very odd rules.
+
+## 2027-01-08, a second look
+
+This was also run through a caller that imports the package, built by `stet build`. The code hasn't
+changed, so I didn't try the bug and the gaps above again.
+
+**What I tried.** The first review compared small problems with the plain planner, so I used inputs
+whose answers are known by arithmetic: about a million bills of materials with one rule for each
+item, and thousands more with spare parts. In 316,000 random lists, dead rules, forbidden rules
+and the stock's order changed nothing, and a limit without ties acted as a smaller need. In 327,000
+random workshops, each lot named the right ties, and each order's shortages were those of its plan
+on paper. Nothing panicked. I also tried ties over long chains, kits of 20,000 parts, bad rulebooks,
+empty and non-ASCII names, extreme ranks, and README.md's three programs.
+
+### Bug 1: a need for 50 gets 1, where a need for 49 gets 25
+
+There are four rules, one for each item, and no ties, limits or rounding. The stock is 400 c and
+50 x.
+
+```stet
+import local/standin { Amount, Need, Quantity, Rule, Rulebook }
+
+fn main() {
+  book = Rulebook([
+    Rule { name: "top", from: Amount("top"), to: [Amount("a"), Amount("c", 8)] },
+    Rule { name: "a", from: Amount("a"), to: [Amount("c", 8), Amount("b", 2)] },
+    Rule { name: "b", from: Amount("b"), to: [Amount("x")] },
+    Rule { name: "c", from: Amount("c"), to: [Amount("x", 6)] },
+  ])
+
+  stock: Map<Text, Quantity> = Map.of_pairs([("c", 400), ("x", 50)])
+  for quantity in [49, 50] {
+    plan = standin.plan(book, [Need("top", quantity)], [], stock)
+    for line in plan.lines { Console.print("{line}") }
+    for short in plan.shortages { Console.print("short of {short.quantity} {short.item}") }
+    for item, left in plan.leftover { Console.print("{left} {item} left") }
+  }
+}
+```
+
+- **Right:** 25 top are covered, and the need for 50 is short 25. One top takes 16 c and 2 x, so the
+  stock is just enough for 25. A need for 49 gets those 25, and so does an order for 50 units.
+- **Seen:** the need for 50 gets **1 top and is short 49**, with 384 c and 48 x left over. A second
+  plan makes 24 top from that leftover, by the same chains. Needs for 60, 100 and 10,000 also get 1.
+- README.md warns that a kit can starve its own parts, but its examples depend on a choice between
+  two rules for one item. It also says, as tested, that with chains of kits the plain planner finds
+  nothing in what a short need left.
+- It's rare, and I tuned these numbers to show it. Among random bills of 3 to 8 levels, at most
+  about 1 in 600 got less than its stock could make, usually by a few units. With the rules
+  `top > a + 4 c`, `a > c + b + x`, `b > 4 x` and `c > x`, 50 c and 60 x, a need for 50 top gets 10,
+  and leaves enough for an 11th.
+
+### Bug 2: a tie turns 25 ms into over a minute, where old revisions are in stock
+
+A part has 100 revisions, each replaced by the next, with 10 of each in stock. The list has 1,000
+needs for one a, and one for a b. `a > p1` is tied to `b > y`.
+
+```stet
+import local/standin { Amount, Need, Quantity, Rule, Rulebook }
+
+fn main() {
+  var rules: List<Rule> = [
+    Rule { name: "a", from: Amount("a"), to: [Amount("p1")], tie: "pair" },
+    Rule { name: "b", from: Amount("b"), to: [Amount("y")], tie: "pair" },
+  ]
+  var stock: Map<Text, Quantity> = Map.of_pairs([("y", 999)])
+  for i in 1..=100 {
+    stock["p{i}"] = 10
+    if i < 100 { rules.push(Rule { name: "{i}", from: Amount("p{i}"), to: [Amount("p{i + 1}")] }) }
+  }
+
+  needs = List.filled(1_000, Need("a", 1)) + [Need("b", 1)]
+  plan = standin.plan(Rulebook(rules), needs, [], stock)
+  Console.print("{plan.lines.size} lines, {plan.shortages.size} shortages")
+}
+```
+
+- **Right:** 1,001 lines and no shortage, within a second or two. Without the tie, the very same
+  lines take 25 ms.
+- **Seen:** those lines, after **66 seconds**. The same list takes 1 second with 25 revisions of 40
+  each, and 7 with 50 of 20 each.
+- One need is enough if the chain is long. README.md gives 1 second for a chain of 1,000 steps with
+  stock at every one. With one of each in stock and one need for 1,000 a, that took 0.5 seconds
+  without the tie, and **159 seconds** with it.
+- README.md puts the time that ties take down to searching again after one is made, and to ties that
+  wait for each other. Here there's one tie, and nothing is short once it's made.
+
+### Gap for the owner to decide
+
+**An ordinary bill of materials can be short although the stock covers all of it.** README.md allows
+this where "many kits or uneven ratios lead into each other", so I don't count it as a bug. But it
+speaks of scraps, and it happens often with one rule for each item, no loops and no rounding. I made
+300 random bills of six levels, with 57 to 241 rules, and spread some raw parts' stock over a row of
+up to three spares. Each need could be covered in full, yet 101 were short, and 42 of those got
+nothing. With a fifth more of all the stock, 19 were still short. With twice the stock, none was.
+
+In this smaller one, a need for 1 top is short, and an order for 1 is unbuilt. Yet top is only 4 a,
+and a need for 4 a is covered from the same stock.
+
+```text
+top > 4 a    a > 4 b + 4 c    b > 4 d + 2 e + f + g    c > h + 2 d    d > 4 i + j + 4 k
+e > m + n + o + p + q    f > j    g > k    h > l + k    i > x    j > 4 y    k > 4 v + w
+l > t    m > r    n > z    o > v    p > u    q > s    r > D    v > F    x > E    y > A
+A > B    B > C    F > G
+
+Stock: 8 b, 2 e, 24 j, 4 l, 6 r, 14 s, 12 t, 14 u, 433 v, 280 w, 153 x, 54 y, 14 z,
+       9 A, 40 B, 89 C, 8 D, 103 E, 216 F, 485 G
+```
