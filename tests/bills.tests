@@ -1,7 +1,10 @@
 // A need whose rules are a plain bill gets as much as the stock can make.
 
-import standin { Need, Order, Plan, Rule, Rulebook }
-import ./shorthand { needs_of, rules_of, stock_of }
+import random
+import standin { Amount, Need, Order, Plan, Quantity, Rule, Rulebook }
+import ./random as plans { judge }
+import ./shorthand { needs_of, rule, rules_of, stock_of, tied }
+import ./worlds { World }
 
 fn plan_for(rules: [Rule], needs: [Need], stock: Str) -> Plan {
   standin.plan(Rulebook(rules), needs, [], stock_of(stock))
@@ -50,4 +53,139 @@ test "a bill with rows of spare parts is covered by stock that's just enough" {
   expect outcome(plan_for(rules, needs_of("2 top"), stock)) == "short 1 top"
   orders = [Order(1, needs_of("top"))]
   expect standin.plan_orders(Rulebook(rules), orders, [], stock_of(stock)).outcomes[0].unbuilt == 0
+}
+
+// The rest judge random bills by a workshop that makes one unit at a time.
+
+data Workshop { parts: Map<Text, List<Amount>>, stock: Map<Text, Quantity> }
+
+fn Workshop.new(bill: World) -> Workshop {
+  Workshop {
+    parts: Map.of(bill.rules, one => (copy one.from.item, copy one.to)),
+    stock: bill.stock,
+  }
+}
+
+// Takes as much of this as there is, and returns what's lacking.
+fn Workshop.fetch(edit self, item: Str, quantity: Int) -> Int {
+  fetched = min(quantity, @stock.get(item) else 0)
+  if fetched > 0 { @stock[item] -= fetched }
+  quantity - fetched
+}
+
+fn Workshop.make(edit self, item: Str, quantity: Int) -> Bool {
+  if quantity == 0 { return true }
+  parts = @parts.get(item) else return false
+  for part in copy parts {
+    if not @make(part.item, @fetch(part.item, part.quantity * quantity)) { return false }
+  }
+
+  true
+}
+
+// Returns what each need is short of.
+fn Workshop.serve(edit self, needs: [Need]) -> List<Int> {
+  var short = List<Int>()
+  for need in needs { short.push(@fetch(need.item, need.quantity)) }
+  for at, need in needs {
+    for _ in 0..min(short[at], need.limit else short[at]) {
+      before = copy @stock
+      if not @make(need.item, 1) {
+        @stock = before
+        break
+      }
+
+      short[at] -= 1
+    }
+  }
+
+  short
+}
+
+fn short_of(plan: Plan, need: Size) -> Int {
+  plan.shortages.first_where(shortage => shortage.need == need)?.quantity else 0
+}
+
+// Adds needs for the bill's own parts, and rules that no need may use or can reach.
+fn World.with_others(take self, seed: Size) -> World {
+  var rng = random.new(~u64(seed))
+  items = @rules.map(one => one.from.item)
+  for at in 0..rng.below(4) {
+    item = items[rng.below(items.size)]
+    @needs.insert(rng.below(@needs.size + 1), Need(item, 1 + rng.below(20)))
+    @rules.append([
+      Rule { ..rule("{item} > spare"), name: "hot{at}", only_if: ["hot"] },
+      rule("outside{at} > {item}, spare"),
+    ])
+  }
+
+  @stock["spare"] = 999
+  self
+}
+
+test "each need gets all that the stock left at its turn can make" {
+  set_time_limit(120s)
+  (levels, width, count) = each((3, 2, 2_000), (4, 4, 400), (6, 30, 20))
+  var short = 0, covered = 0
+  for seed in 0..count {
+    bill = World.of_bill(seed, levels, width)
+    for world in [bill, bill.with_others(seed).with_limits(seed)] {
+      plan = world.plan()
+      judge(world, plan)
+      var workshop = Workshop { ..Workshop(bill), stock: world.stock }
+      expect List.filled_by(world.needs.size, at => short_of(plan, at))
+        == workshop.serve(world.needs)
+
+      // So no part has a stand-in while its own item is left, which could cost a later need.
+      expect plan.leftover == workshop.stock
+      if plan.shortages.is_empty() { covered += 1 } else { short += 1 }
+    }
+  }
+
+  expect short > count / 2 and covered > count / 20
+}
+
+test "an order builds all the units that the stock can make" {
+  set_time_limit(120s)
+  (levels, width, count) = each((3, 2, 500), (6, 30, 20))
+  for seed in 0..count {
+    bill = World.of_bill(seed, levels, width)
+    orders = [Order(bill.needs[0].quantity, needs_of("top"))]
+    production = standin.plan_orders(Rulebook(bill.rules), orders, [], bill.stock)
+    var workshop = Workshop(bill)
+    expect [production.outcomes[0].unbuilt] == workshop.serve(bill.needs)
+    expect production.leftover == workshop.stock
+  }
+}
+
+test "a bill makes the most of the stock that a tie frees after its first turn" {
+  set_time_limit(120s)
+  (levels, width, count) = each((3, 2, 2_000), (6, 30, 20))
+  for seed in 0..count {
+    bill = World.of_bill(seed, levels, width)
+    raw = bill.stock.keys().filter(item => {
+      bill.stock[item] > 0 and bill.rules.all(one => one.from.item != item)
+    })
+
+    if raw.is_empty() { continue }
+
+    // Until the tie is made, another need holds some of a raw part.
+    var world = copy bill
+    item = raw[seed % raw.size]
+    held = bill.stock[item].ceil_div(2)
+    world.rules.append([tied("gone > new"), tied("{item} > new")])
+    world.needs.append([Need("gone", 1), Need(item, held)])
+    world.stock["new"] = held + 1
+
+    plan = world.plan()
+    judge(world, plan)
+    var workshop = Workshop(bill)
+    expect [short_of(plan, 0)] == workshop.serve(bill.needs)
+  }
+}
+
+test "a bill that doubles at every level is settled at once, if the stock is one too few" {
+  levels = List.filled_by(50, i => rules_of("k{i} > l{i}, m{i}; l{i} > k{i + 1}; m{i} > k{i + 1}"))
+  plan = plan_for(levels.flat_map(level => level), needs_of("9 k0"), "5 k1, {(1 << 49) - 1} k50")
+  expect plan.shortages.map(shortage => shortage.quantity) == [7]
 }

@@ -140,6 +140,54 @@ pub fn World.of_layers(seed: Size, depth: Size) -> World {
   World { rules, needs: [Need("p0", 1_000)], context: [], stock }
 }
 
+// A plain bill for "top", in levels of `width` items, with shared parts and rows of spares at the
+// bottom. The stock is spread over the levels, and is about enough for some number of tops.
+pub fn World.of_bill(seed: Size, levels: Positive, width: Positive) -> World {
+  var rng = random.new(u64(seed)), rules = List<Rule>(), stock = Map<Text, Quantity>()
+  units = 1 + rng.below(30)
+  var due: Map<Text, Int> = Map.of_pairs([("top", units)])
+  for level in 0..=levels + 3 {
+    for place in 0..width {
+      item = if level == 0 { "top" } else { "p{level}.{place}" }
+      lacking = due.swap_remove(item) else continue
+      is_raw = level >= levels + rng.below(4)
+      if is_raw {
+        stock[item] = lacking * [9, 10, 10, 10, 10, 12][rng.below(6)] / 10
+        continue
+      }
+
+      if level >= levels or (level > 0 and rng.below(3) == 0) {
+        stock[item] = rng.below(lacking + 2)
+      }
+
+      parts = if level >= levels {
+        [Amount("p{level + 1}.{place}")]
+      } else {
+        random_parts(edit rng, level + 1, width)
+      }
+
+      for part in parts {
+        due.get_or_insert(part.item, 0) += part.quantity * max(lacking - (stock.get(item) else 0), 0)
+      }
+
+      rules.push(Rule { name: item, from: Amount(item), to: parts, in_batches: rng.below(4) == 0 })
+    }
+  }
+
+  needed = [units, units, units + 1, 2 * units, 10_000][rng.below(5)]
+  World { rules, needs: [Need("top", needed)], context: [], stock }
+}
+
+// Most of the parts are on this level, and some are further down.
+fn random_parts(edit rng: random.Rng, level: Size, width: Positive) -> List<Amount> {
+  var items = List<Text>()
+  for _ in 0..2 + rng.below(3) {
+    items.push_unique("p{level + [0, 0, 0, 1, 2][rng.below(5)]}.{rng.below(width)}")
+  }
+
+  items.map(item => Amount(item, 1 + rng.below(6)))
+}
+
 // More of an item than the rules of any of these worlds could call for.
 pub const plenty = 1 << 60
 
