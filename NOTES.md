@@ -1,14 +1,7 @@
 # Notes
 
 ## Open questions about the spec
-- **May a tie replace a need that has a limit below its quantity?** A tie replaces the whole of
-  every need for its items, which would pass that limit. So the tie is left alone, even for the
-  other needs for that item, and even if the limit is enough for what's missing. The alternative is
-  to let a tie replace part of a need, which would break rule 3.
-- **Do old programs include one that names every field of a `Need` in a pattern?** The limit is a
-  new field, so `Need { item, quantity, context } = need` now needs a `..`, and printing a whole
-  `Need` shows its limit. Code that builds needs or reads their fields is unchanged. The alternative
-  is to pass limits beside the needs, in new calls.
+None.
 
 ## Rules that must always hold
 1. A one-way substitution is never used backward.
@@ -28,6 +21,8 @@
 12. What an order builds never depends on the orders after it.
 13. Stand-ins never cover more of a need than its limit, in a list or in a lot.
 14. Where no need has a limit below its quantity, every answer is as it would be with no limits.
+15. A need whose rules are a plain bill, as README.md defines it, gets as much as the stock left at
+    its turn can make, up to its limit, however much it asks for and however large the bill.
 
 ## Other rules
 The owner has settled these:
@@ -39,7 +34,7 @@ The owner has settled these:
   item that it replaced may still be a stand-in or part of a kit.
 - Stock that a tie frees goes to later needs first, and then to earlier short ones.
 - No need gives up a stand-in for a later one. Where a kit's parts or a tie's needs compete for
-  scarce stock, they choose in order, and that may leave a shortage.
+  scarce stock, they choose in order. Except in a plain bill, that may leave a shortage.
 - A context is tags.
 - An item is plentiful if there's more than the rules could call for with every other item
   unlimited. So 999 r isn't plentiful beside `a > 5000 r + z`, however little z there is.
@@ -53,9 +48,14 @@ The owner has settled these:
   item. It doesn't change the order in which needs get their own items.
 - In an order, a limit is for one unit. It's multiplied by a lot's units, or by the unbuilt ones,
   and is never a reason for the call to fail.
+- A tie is left alone if any of its needs has a limit below its quantity.
+- A pattern that names a need's fields may have to allow for the limit.
 
 These are the package's own:
-- A rule that would call for more of a part than an Int holds replaces only as much as fits.
+- A rule that would call for more of a part than an Int holds replaces only as much as fits, even in
+  a plain bill, since no step could state the quantity.
+- In a plain bill, the parts that share an item's stock get it shortest chains first. Where there
+  are too many ways to try, they get the rest in the kits' order. The totals are the same.
 - Each need is rounded up by itself. What a batch could cover beyond one need isn't given to
   another.
 - A plan's lines for one need are in the order of their rules' ranks, and not of their lengths.

@@ -88,6 +88,21 @@ whatever scraps of other items there are. Plentiful means more than any plan cou
 item is plentiful or out of stock, no untied need gets a longer chain than it has to. For a need
 with a limit, both hold for as much as may be replaced.
 
+## Bills of materials
+
+**A need whose rules are a plain bill gets as much as the stock left at its turn can make,** up to
+its limit, however much it asks for and however large the bill. Take the rules that are allowed for
+the need and that it can reach. They're a plain bill if:
+- no item has more than one of them;
+- each replaces a single unit of its item, by any quantities of any parts;
+- each is untied and may be chained, with the default `chaining`;
+- none leads back to an item that it came from, as a two-way rule does.
+
+Parts may be shared, there may be stock at any level, and other rules in the rulebook make no
+difference. Needs still get their own items first, and then take their turns in the list's order.
+As with any rules, one step can't call for more of a part than an Int holds, and a chain has to
+[fit on the stack](#limits).
+
 ## Limiting a need's stand-ins
 
 A need's `limit` is the most of it that stand-ins may cover, as a whole number of the needed item.
@@ -205,9 +220,10 @@ order is complete.
 ## Limits
 
 A plan follows your priorities, and isn't an optimizer. So where stock is scarce, a shortage doesn't
-always mean that no plan exists:
-- No need gives up a stand-in for a later one, so list the important needs first. Stock that a tie
-  frees goes to later needs first, and then to earlier short ones.
+always mean that no plan exists. No need gives up a stand-in for a later one, so list the important
+needs first. Stock that a tie frees goes to later needs first, and then to earlier short ones.
+
+Unless its rules are a [plain bill](#bills-of-materials), a need can also be short by itself:
 - A kit's parts, like a tie's needs, choose in order. With `a > b + c`, `b > x`, `b > y` and
   `c > x`, one x and one y don't make an a, since b takes the x.
 - Inside a chain, a kit is asked for all that's missing, so its first part can starve the rest. With
@@ -295,6 +311,9 @@ returns.
   and limits.
 - **That a need takes all that its limit allows,** and that a limit of its quantity or more changes
   nothing. 15,000 more random problems, with limits, have the same plans as the plain planner's.
+- **That a plain bill gets all that the stock can make.** Thousands of random bills, of up to seven
+  levels and three spares, are compared with a workshop that makes one unit at a time. That includes
+  limits, orders and stock that a tie frees.
 - **That a stand-in isn't overlooked.** On random problems, some with quantities up to the largest
   Int, no need is short and under its limit while an untied rule's whole kit for it is left over.
   With one-for-one rules and no limits, the same is tested for chains. With chains of kits and no

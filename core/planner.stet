@@ -94,7 +94,7 @@ fn Planner.run_pass(edit self, job: Job) -> Bool {
   for at, need in job.needs {
     if @supplies[at].covered() == need.target(@supplies[at].from_stock) { continue }
     before = @supplies[at].stand_ins()
-    @substitute(job, at)
+    @serve(job, at)
     if before.items.is_empty() { continue }
     after = @supplies[at].stand_ins()
     if before.items.any((item, quantity) => after.left(item) < quantity) { gave_back = true }
@@ -103,16 +103,35 @@ fn Planner.run_pass(edit self, job: Job) -> Bool {
   gave_back
 }
 
-// Takes what is one step from the need, then what is two, and so on, until it's covered or has
-// reached its limit.
-fn Planner.substitute(edit self, job: Job, need: Size) {
+// Gives a need its turn. If its untied rules are a plain bill, it gets all that they can make.
+fn Planner.serve(edit self, job: Job, need: Size) {
   proved require @is_sound(job)
   claim @is_sound(job) and every item: Text { @stock(item) == (old self).stock(item) }
   claim keeps_shares(old @supplies, @supplies, job.book, job.needs)
 
   target = job.needs[need].target(@supplies[need].from_stock)
+  var search = job.search_for(need)
+  untied = job.book.links_from(job.needs[need].item).filter(id => {
+    job.book.link(id).rule.tie is none and search.may_use(job.book.link(id).rule)
+  })
+
+  most = search.begin_bill(edit @shelf, edit @supplies[need], untied, target)
+  @substitute(job, need, untied, most else target)
+  if most is some(goal) and @supplies[need].covered() < goal and untied is [id] {
+    search.finish_bill(edit @shelf, edit @supplies[need], id, goal)
+  }
+}
+
+// Takes what is one step from the need, then what is two, and so on, until it's covered or has
+// reached its limit. The untied links are only asked to bring it up to `goal`.
+fn Planner.substitute(edit self, job: Job, need: Size, untied: [LinkId], goal: Quantity) {
+  proved require @is_sound(job) and need < job.needs.size
+  proved require goal <= job.needs[need].target(@supplies[need].from_stock)
+  claim @is_sound(job) and every item: Text { @stock(item) == (old self).stock(item) }
+  claim keeps_shares(old @supplies, @supplies, job.book, job.needs)
+
+  target = job.needs[need].target(@supplies[need].from_stock)
   links = job.book.links_from(job.needs[need].item)
-  untied = links.filter(id => job.book.link(id).rule.tie is none)
   var search = job.search_for(need), length = 1
   while length != endless {
     invariant @is_sound(job) and every item: Text { @stock(item) == (old self).stock(item) }
@@ -124,7 +143,7 @@ fn Planner.substitute(edit self, job: Job, need: Size) {
         next_tie = min(next_tie, @try_tie(job, tie, length))
       } else {
         spec earlier = self
-        search.apply(edit @shelf, edit @supplies[need], id, target, length)
+        search.apply(edit @shelf, edit @supplies[need], id, goal, length)
         prove every other: Tie {
           if is_begun(other, job.book, @supplies) { is_begun(other, job.book, earlier.supplies) }
         }

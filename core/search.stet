@@ -3,8 +3,9 @@
 // Each step of a chain takes a call of `attempt`, `grow` and `follow`, so their frames set the
 // longest chain that fits on the stack. `grow` is inline so that they share one.
 
-part turns
+part making, turns
 
+import ./bill { most_made }
 import ./length { Length, endless, one_longer }
 import ./rule { Amount, Quantity, Rule, less_takes_less }
 import ./rulebook { LinkId, Rulebook }
@@ -32,6 +33,8 @@ pub type Search {
   is_trading: Bool = false,
   // Whether stock has been given back, so that asking for less might work.
   has_restocked: Bool = false,
+  // Whether each link is given all the steps that are left at once, and not the fewest first.
+  is_direct: Bool = false,
   // The links whose parts have been looked for in stock. They're only noted if this is set.
   pub asked: Set<LinkId>? = none,
 }
@@ -230,7 +233,8 @@ fn Search.follow(
   if supply.covered() >= target { return endless }
   links = @book.links_after(supply.item)
   surveys = @surveys.size
-  var turns = links.map(id => @turn_of(shelf, supply, id, length: 0))
+  var turns =
+    links.map(id => if @is_direct { longest } else { @turn_of(shelf, supply, id, length: 0) })
   var failures = @spent.failures
   loop {
     length = turns.min() else endless

@@ -134,11 +134,16 @@ pub spec fn Supply.settled(self) -> Int { @swaps.sum(swap => swap.settled) }
 // The supply holds and covers the same as before, by the same links.
 pub spec fn Supply.is_settled_from(self, before: Supply) -> Bool {
   @item == before.item
-    and @from_stock == before.from_stock
+    and @has_same_cover(before)
+    and every item: Text { @holds(item) == before.holds(item) }
+}
+
+// The supply covers as much as before, with as much of its own item and by the same links.
+pub spec fn Supply.has_same_cover(self, before: Supply) -> Bool {
+  @from_stock == before.from_stock
     and @total() == before.total()
     and @swaps.size == before.swaps.size
-    and (every at, swap in @swaps { swap.link == before.swaps[at].link })
-    and every item: Text { @holds(item) == before.holds(item) }
+    and every at, swap in @swaps { swap.link == before.swaps[at].link }
 }
 
 // Every swap in the supply, at any depth, keeps to its rule and has just what the rule calls for.

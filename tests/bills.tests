@@ -125,7 +125,7 @@ fn World.with_others(take self, seed: Size) -> World {
 
 test "each need gets all that the stock left at its turn can make" {
   set_time_limit(120s)
-  (levels, width, count) = each((3, 2, 2_000), (4, 4, 400), (6, 30, 20))
+  (levels, width, count) = each((3, 2, 2_000), (4, 4, 400), (6, 30, 20), (7, 200, 6))
   var short = 0, covered = 0
   for seed in 0..count {
     bill = World.of_bill(seed, levels, width)

@@ -144,7 +144,7 @@ pub fn World.of_layers(seed: Size, depth: Size) -> World {
 // bottom. The stock is spread over the levels, and is about enough for some number of tops.
 pub fn World.of_bill(seed: Size, levels: Positive, width: Positive) -> World {
   var rng = random.new(u64(seed)), rules = List<Rule>(), stock = Map<Text, Quantity>()
-  units = 1 + rng.below(30)
+  (units, tenths) = (1 + rng.below(30), [9, 10, 10, 10, 12][rng.below(5)])
   var due: Map<Text, Int> = Map.of_pairs([("top", units)])
   for level in 0..=levels + 3 {
     for place in 0..width {
@@ -152,7 +152,7 @@ pub fn World.of_bill(seed: Size, levels: Positive, width: Positive) -> World {
       lacking = due.swap_remove(item) else continue
       is_raw = level >= levels + rng.below(4)
       if is_raw {
-        stock[item] = lacking * [9, 10, 10, 10, 10, 12][rng.below(6)] / 10
+        stock[item] = lacking * tenths / 10
         continue
       }
 
@@ -167,7 +167,8 @@ pub fn World.of_bill(seed: Size, levels: Positive, width: Positive) -> World {
       }
 
       for part in parts {
-        due.get_or_insert(part.item, 0) += part.quantity * max(lacking - (stock.get(item) else 0), 0)
+        due.get_or_insert(part.item, 0) += part.quantity
+          * max(lacking - (stock.get(item) else 0), 0)
       }
 
       rules.push(Rule { name: item, from: Amount(item), to: parts, in_batches: rng.below(4) == 0 })

@@ -1,0 +1,96 @@
+// Sees that a need whose rules are a plain bill gets all that the stock can make.
+//
+// The search still chooses which part gets which stock, shortest chains first. But it's only asked
+// for as much as can be made, since a kit that's asked for more may starve its own parts. Whatever
+// it gives up on is drawn afterward.
+
+part of search
+
+// Returns how much of `target` a supply can come to by these links, if they start a plain bill. One
+// that would be left short first trades for any stock that has been freed since its last turn.
+pub fn Search.begin_bill(
+  edit self,
+  edit shelf: Shelf,
+  edit supply: Supply,
+  links: [LinkId],
+  target: Quantity,
+) -> Quantity? {
+  proved require supply.is_sound(@book, @context)
+  claim @has_same_rules(old self)
+  claim supply.is_sound(@book, @context) and only_moved(old shelf, old supply, shelf, supply)
+  claim supply.has_same_cover(old supply)
+  claim if result is some(most) { most <= target }
+
+  covered = supply.covered()
+  more = try most_made(@book, @context, shelf, supply.item, links, target - covered)
+  if covered + more == target or not @trade_up(edit shelf, edit supply) { return covered + more }
+  covered + (try most_made(@book, @context, shelf, supply.item, links, target - covered))
+}
+
+// Brings a supply up to the goal that `begin_bill` gave, by the bill's first link. The search was
+// never asked for more than that, so it has taken nothing that the rest can't do without.
+pub fn Search.finish_bill(
+  self,
+  edit shelf: Shelf,
+  edit supply: Supply,
+  id: LinkId,
+  goal: Quantity,
+) {
+  proved require supply.is_sound(@book, @context) and @book.replaces(id, supply.item)
+  claim supply.is_sound(@book, @context) and only_moved(old shelf, old supply, shelf, supply)
+  claim every swap in supply.swaps { swap.link == id or (old supply).swaps.has(swap) }
+  claim supply.from_stock == old supply.from_stock
+  claim supply.total() <= max(goal, (old supply).total())
+
+  var direct = Search { book: @book, context: copy @context, is_direct: true }
+  direct.apply(edit shelf, edit supply, id, goal, length: @book.links.size)
+}
+
+// Makes every part take its own item in place of its stand-ins, and returns whether any did.
+fn Search.trade_up(edit self, edit shelf: Shelf, edit supply: Supply) -> Bool {
+  proved require supply.is_sound(@book, @context)
+  claim @has_same_rules(old self)
+  claim supply.is_sound(@book, @context) and only_moved(old shelf, old supply, shelf, supply)
+  claim supply.has_same_cover(old supply)
+
+  // What a part gives up is further down the bill, so each pass is the last for at least one rule.
+  for pass in 0..@book.links.size {
+    if not @trade_parts(edit shelf, edit supply) { return pass > 0 }
+  }
+
+  true
+}
+
+fn Search.trade_parts(edit self, edit shelf: Shelf, edit supply: Supply) -> Bool {
+  proved require supply.is_sound(@book, @context)
+  claim @has_same_rules(old self)
+  claim supply.is_sound(@book, @context) and only_moved(old shelf, old supply, shelf, supply)
+  claim supply.has_same_cover(old supply)
+
+  var has_traded = false
+  for edit swap in supply.swaps {
+    for edit part in swap.parts {
+      if @trade_part(edit shelf, edit part) { has_traded = true }
+    }
+  }
+
+  has_traded
+}
+
+fn Search.trade_part(edit self, edit shelf: Shelf, edit part: Supply) -> Bool {
+  proved require part.is_sound(@book, @context) and part.continues_chain(@book)
+  claim @has_same_rules(old self)
+  claim part.is_sound(@book, @context) and only_moved(old shelf, old part, shelf, part)
+  claim part.continues_chain(@book) and part.swaps.size <= (old part).swaps.size
+  claim part.total() == (old part).total()
+
+  traded = min(shelf.left(part.item), part.swaps.sum(swap => swap.replaced - swap.settled))
+  if traded > 0 {
+    shelf.items[part.item] -= traded
+    @trim(edit shelf, edit part, part.covered() - traded)
+    part.from_stock += traded
+  }
+
+  // allow(may-not-terminate): each level is one step further down a finite tree of supplies.
+  @trade_parts(edit shelf, edit part) or traded > 0
+}
