@@ -1,8 +1,9 @@
 // A part has a long row of revisions, each replaced by the next, with a little stock of each. A
 // search that starts again for every length fails these by their time limits.
 
+import random
 import standin { Need, Plan, Quantity, Rule, Rulebook }
-import ./shorthand { rule, tied }
+import ./shorthand { rule, rules_of, tied }
 
 fn row(size: Size) -> List<Rule> { List.filled_by(size - 1, i => rule("p{i + 1} > p{i + 2}")) }
 
@@ -29,4 +30,55 @@ test "one tied need takes a thousand revisions" {
   plan = standin.plan(Rulebook(pair + row(1_000)), needs, [], row_stock(1_000, 1))
   expect taken(plan) == one_of_each(1_000) + ["1 y"]
   expect plan.shortages.is_empty()
+}
+
+test "any tie over a row is settled in good time, and takes the stock that untied rules would" {
+  seed = each(0..12)
+  var rng = random.new(u64(seed))
+  (size, most) = [(100, 5), (150, 2), (400, 500)][seed % 3]
+  two_way = rng.below(2) == 0
+  revisions = row(size).map(one => Rule { ..one, two_way })
+
+  // The needs are for two items, in two contexts, and come to all of the stock or to one more.
+  var needs = needs_of_row(edit rng, total: size * 10, most)
+  is_short = seed % 4 == 3
+  if is_short { needs.push(Need("a", 1)) }
+
+  stock = row_stock(size, 10)
+  book = Rulebook([tied("a > p1"), tied("b > p1")] + revisions)
+  plan = standin.plan(book, needs, [], stock)
+  if is_short {
+    expect plan.lines.is_empty()
+  } else {
+    untied = standin.plan(Rulebook(rules_of("a > p1; b > p1") + revisions), needs, [], stock)
+    expect plan.shortages.is_empty() and plan.leftover == untied.leftover
+  }
+}
+
+fn needs_of_row(edit rng: random.Rng, total: Quantity, most: Int) -> List<Need> {
+  var needs: List<Need> = [Need("a", 1), Need("b", 1)], left = total - 2
+  while left > 0 {
+    quantity = 1 + rng.below(min(most, left))
+    needs.push(Need(["a", "b"][rng.below(2)], quantity, [["hot", "wet"][rng.below(2)]]))
+    left -= quantity
+  }
+
+  needs
+}
+
+test "a tie over a row still waits its turn beside an untied row" {
+  rival = List.filled_by(299, i => rule("q{i + 1} > q{i + 2}")) + [rule("a > q1")]
+  var stock = row_stock(400, 1)
+  for i in 1..=300 { stock["q{i}"] = 1 }
+
+  // The need for b would make the tie in any case, if it were short.
+  stock["b"] = 1
+  needed = each(300, 400)
+  needs = [Need("a", needed), Need("b", 1)]
+  expect taken(standin.plan(Rulebook(pair + row(400) + rival), needs, [], stock))[0] == "1 p1"
+
+  // One step further away, the tie comes too late for a need that the other row covers.
+  later = [tied("a > p0"), tied("b > y"), rule("p0 > p1")]
+  plan = standin.plan(Rulebook(later + row(400) + rival), needs, [], stock)
+  expect taken(plan)[0] == if needed <= 300 { "1 q1" } else { "1 p1" }
 }
