@@ -6,7 +6,8 @@ import ./rule { Quantity }
 
 pub type Gains { shortest_first: List<Gain> = [] }
 
-data Gain { length: Length, quantity: Quantity }
+// `total` includes the gains before it, so that giving some back only has to look at the last few.
+data Gain { length: Length, total: Quantity }
 
 pub fn Gains.new() -> Gains { Gains {} }
 
@@ -14,26 +15,24 @@ pub fn Gains.new() -> Gains { Gains {} }
 // takes no further step but comes by the same chain.
 pub fn Gains.add(edit self, length: Length, quantity: Quantity) {
   if quantity > 0 {
-    @shortest_first.push(Gain { length: max(length, @longest()), quantity })
+    @shortest_first.push(Gain { length: max(length, @longest()), total: @total() + quantity })
   }
 }
 
 // Takes away all but this much, starting with the longest chains.
 pub fn Gains.keep(edit self, quantity: Quantity) {
-  var left = quantity
-  for edit gain in @shortest_first {
-    gain.quantity = min(gain.quantity, left)
-    left -= gain.quantity
+  while @total() > quantity and @shortest_first.pop() is some(last) {
+    if @total() < quantity { @shortest_first.push(Gain { ..last, total: quantity }) }
   }
-
-  @shortest_first.retain(gain => gain.quantity > 0)
 }
 
 pub fn Gains.shorter_than(self, length: Length) -> Quantity {
-  @shortest_first.sum(gain => if gain.length < length { gain.quantity } else { 0 })
+  @shortest_first.last_where(gain => gain.length < length)?.total else 0
 }
 
 // Returns 0 if there's no chain that short.
 pub fn Gains.longest(self, below: Length = endless) -> Length {
   @shortest_first.last_where(gain => gain.length < below)?.length else 0
 }
+
+fn Gains.total(self) -> Quantity { @shortest_first.last()?.total else 0 }

@@ -72,8 +72,8 @@ pub fn Job.members(self, tie: Tie) -> List<Member>? {
   members
 }
 
-// Draws a new supply for each member, by its link alone, in chains of up to `longest` steps. If
-// some fall short, `latest` is the least length that might cover them all. The links whose parts
+// Draws a new supply for each member, by its link alone, in chains of up to `longest` steps.
+// `latest` is the length that covered them all, or else the least that might. The links whose parts
 // were looked for are added to `asked`.
 pub fn Job.draw_for(
   self,
@@ -94,6 +94,11 @@ pub fn Job.draw_for(
   var supplies = members.map(member => Supply { item: @needs[member.need].item })
   var searches = members.map(member => @search_for(member.need)), length = 1
   for edit search in searches { search.asked = Set<LinkId>() }
+
+  // Members with the same link and tags are alike while they hold nothing. So once one has found
+  // nothing, its search goes on for them all.
+  kinds = @kinds_of(members)
+  var fruitless = Map<Size, Search>()
   latest = 1
   while length != endless and latest <= longest {
     invariant every item: Text {
@@ -108,9 +113,19 @@ pub fn Job.draw_for(
       quantity = @needs[member.need].quantity
       if supplies[at].covered() == quantity { continue }
       edit search = searches[at]
+      if supplies[at].swaps.is_empty() and fruitless.get(kinds[at]) is some(alike) {
+        if length < alike.round {
+          soonest = min(soonest, alike.round)
+          continue
+        }
+
+        search.resume_from(alike)
+      }
+
       search.apply(edit shelf, edit supplies[at], member.link, quantity, length)
       if supplies[at].covered() == quantity { continue }
       next = search.end_round(shelf, supplies[at], [member.link], length, longest)
+      if supplies[at].swaps.is_empty() { fruitless[kinds[at]] = search }
       soonest = min(soonest, next)
       latest = max(latest, next)
     }
@@ -125,7 +140,21 @@ pub fn Job.draw_for(
   supplies
 }
 
+// Numbers the members, so that those with the same link and tags have the same number.
+fn Job.kinds_of(self, members: [Member]) -> List<Size> {
+  var numbers = Map<(LinkId, [Text]), Size>(), kinds = List<Size>()
+  for member in members {
+    kinds.push(numbers.get_or_insert((member.link, @needs[member.need].context), numbers.size))
+  }
+
+  kinds
+}
+
 pub fn Job.covers_all(self, members: [Member], supplies: [Supply]) -> Bool {
+  claim if result {
+    every at, member in members { supplies[at].total() == @needs[member.need].quantity }
+  }
+
   for at, member in members {
     if supplies[at].covered() != @needs[member.need].quantity { return false }
   }

@@ -171,8 +171,12 @@ fn Planner.try_tie(edit self, job: Job, tie: Tie, length: Length) -> Length {
   before = members.map(member => @supplies[member.need])
   @shelf.release(before)
   var asked = Set<LinkId>(), next: Length = endless
-  drawn = job.draw_for(edit @shelf, members, length, edit asked, edit next)
-  if job.covers_all(members, drawn) {
+
+  // Each try starts afresh, so it looks about twice as far as it may go. That finds the tie's
+  // length in a few tries, where it could otherwise take one for each step.
+  drawn =
+    job.draw_for(edit @shelf, members, length.saturating_add(length - 1), edit asked, edit next)
+  if next <= length and job.covers_all(members, drawn) {
     spec earlier = self
     @adopt(job, members, drawn)
     proof adopting_keeps_ties(earlier, self, job, tie, members, drawn)

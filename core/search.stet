@@ -18,7 +18,7 @@ pub type Search {
   pub readonly book: read Rulebook,
   pub readonly context: List<Text>,
   // The length of the chains that this round is for, and the least one that it has put off.
-  round: Length = 1,
+  pub readonly round: Length = 1,
   next_round: Length = endless,
   // The round's survey, and then any that parts of the current chain have made. The first round
   // only looks at the shelf, so it has none.

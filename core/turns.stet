@@ -40,6 +40,13 @@ pub fn Search.end_round(
   @round
 }
 
+// Goes on from where a search for the same stand-ins ended its last round.
+pub fn Search.resume_from(edit self, other: Search) {
+  @round = other.round
+  @surveys = other.surveys
+  @scraps = other.scraps
+}
+
 // Returns the least length at which a link might add to a supply. The link is tried now unless
 // that's more than `length`.
 fn Search.turn_of(edit self, shelf: Shelf, supply: Supply, id: LinkId, length: Length) -> Length {
