@@ -82,3 +82,10 @@ test "a tie over a row still waits its turn beside an untied row" {
   plan = standin.plan(Rulebook(later + row(400) + rival), needs, [], stock)
   expect taken(plan)[0] == if needed <= 300 { "1 q1" } else { "1 p1" }
 }
+
+test "one unit is gathered from every step of a row" {
+  size = each(300, 1_000)
+  book = Rulebook([rule("a > {size} p1")] + row(size))
+  plan = standin.plan(book, [Need("a", 1)], [], row_stock(size, 1))
+  expect taken(plan) == one_of_each(size) and plan.shortages.is_empty()
+}
