@@ -89,3 +89,21 @@ test "one unit is gathered from every step of a row" {
   plan = standin.plan(book, [Need("a", 1)], [], row_stock(size, 1))
   expect taken(plan) == one_of_each(size) and plan.shortages.is_empty()
 }
+
+test "a row is gathered in good time whatever leads to it, and only if there's enough" {
+  top = each(
+    "a > 600 p1",
+    "a > m; m > n; n > 600 p1",
+    "2 a > 1200 p1",
+    "a > y, 600 p1",
+    "a > 900 w, 600 p1; w > y",
+    "a > 300 m, 300 n; m > p1; n > p1",
+  )
+  (two_way, size) = (each(false, true), each(599, 600))
+
+  // The second rule for a keeps these from being plain bills.
+  rules = rules_of("{top}; a > gone") + row(size).map(one => Rule { ..one, two_way })
+  plan = standin.plan(Rulebook(rules), [Need("a", 1)], [], row_stock(size, 1))
+  gathered = taken(plan).filter(line => not line.ends_with("y"))
+  expect gathered == if size == 600 { one_of_each(600) } else { [] }
+}
