@@ -3,11 +3,11 @@
 // Each step of a chain takes a call of `attempt`, `grow` and `follow`, so their frames set the
 // longest chain that fits on the stack. `grow` is inline so that they share one.
 
-part making, turns
+part making, turns, worth
 
 import ./bill { most_made }
 import ./length { Length, endless, one_longer }
-import ./rule { Amount, Quantity, Rule, less_takes_less }
+import ./rule { Amount, Positive, Quantity, Rule, less_takes_less }
 import ./rulebook { LinkId, Rulebook }
 import ./scraps { Scraps }
 import ./spent { Spent }
@@ -20,6 +20,10 @@ pub type Search {
   // The length of the chains that this round is for, and the least one that it has put off.
   pub readonly round: Length = 1,
   next_round: Length = endless,
+  // The need's own links that gave nothing, and may sit out the rounds before this length.
+  turns: Map<LinkId, Length> = Map(),
+  // A round of this length or more ends by weighing the stock.
+  next_appraisal: Length = 1,
   // The round's survey, and then any that parts of the current chain have made. The first round
   // only looks at the shelf, so it has none.
   surveys: List<Survey> = [],
@@ -59,24 +63,56 @@ pub fn Search.apply(
   claim supply.total() <= max(target, (old supply).total())
 
   if length < @round { return }
+  var turn = @turns.get(id) else length
+  if turn <= length {
+    before = supply.covered()
+    turn = @try_link(edit shelf, edit supply, id, target, length)
+    if supply.covered() == before and turn > length + 1 { @turns[id] = turn }
+  }
+
+  @next_round = min(@next_round, turn)
+}
+
+// Takes as much as a link gives in `length` steps, and returns when it might give more.
+fn Search.try_link(
+  edit self,
+  edit shelf: Shelf,
+  edit supply: Supply,
+  id: LinkId,
+  target: Quantity,
+  length: Length,
+) -> Length {
+  proved require supply.is_sound(@book, @context) and @book.replaces(id, supply.item)
+  claim @has_same_rules(old self)
+  claim supply.is_sound(@book, @context) and only_moved(old shelf, old supply, shelf, supply)
+  claim every swap in supply.swaps { swap.link == id or (old supply).swaps.has(swap) }
+  claim supply.from_stock == old supply.from_stock
+  claim supply.total() <= max(target, (old supply).total())
 
   // Only a swap from an earlier pass can be this long already.
   @is_trading = supply.swap_by(id) is some(swap) and swap.gains.longest() >= length
-  next = @attempt(edit shelf, edit supply, id, target, length)
-  @next_round = min(@next_round, next)
-  if not @has_restocked { return }
+  var next: Length = @attempt(edit shelf, edit supply, id, target, length)
+  if not @has_restocked { return next }
 
   // If a kit's parts share a stand-in, the first part may have taken all of it and starved the
   // rest, where asking for less would have worked. So see whether one more fits, and then bisect.
   var step = target - supply.covered()
-  if @retry(edit shelf, edit supply, id, min(step, 1), length) {
+  if @retry(edit shelf, edit supply, id, min(step, 1), length, edit next) {
     while step > 1 {
       step = step.ceil_div(2)
-      _ = @retry(edit shelf, edit supply, id, min(step, target - supply.covered()), length)
+      _ = @retry(
+        edit shelf,
+        edit supply,
+        id,
+        min(step, target - supply.covered()),
+        length,
+        edit next,
+      )
     }
   }
 
   @forget_spent()
+  next
 }
 
 // Searches afresh for a stand-in for this much more, and returns whether any was found.
@@ -87,6 +123,7 @@ fn Search.retry(
   id: LinkId,
   more: Quantity,
   length: Length,
+  edit next: Length,
 ) -> Bool {
   proved require supply.is_sound(@book, @context) and @book.replaces(id, supply.item)
   claim @has_same_rules(old self)
@@ -97,13 +134,14 @@ fn Search.retry(
 
   before = supply.covered()
   @forget_spent()
-  next = @attempt(edit shelf, edit supply, id, before + more, length)
-  @next_round = min(@next_round, next)
-  supply.covered() > before
+  next = min(next, @attempt(edit shelf, edit supply, id, before + more, length))
+  if supply.covered() == before { return false }
+  @spent.note_gain()
+  true
 }
 
 fn Search.forget_spent(edit self) {
-  @spent = Spent()
+  @spent.forget(@surveyed())
   @has_restocked = false
 }
 
@@ -195,16 +233,25 @@ inline fn Search.grow(
 
     spec asked = goal
     due = Int(rule.takes(part, goal))
-    onward = if rule.chaining.may_be_followed {
+    failures = @spent.failures
+    var onward = if rule.chaining.may_be_followed {
       // allow(may-not-terminate): each level has one step less to spend.
       @follow(edit shelf, edit swap.parts[at], due, length - 1)
     } else {
       endless
     }
 
-    if swap.parts[at].covered() < due { next = one_longer(onward) }
-
     goal = rule.covers(part, swap.parts[at].covered(), goal)
+    if swap.parts[at].covered() < due {
+      // A part that needs several more, and has cost enough already, waits until they may be there.
+      more = Int(rule.takes(part, goal + 1)) - swap.parts[at].covered()
+      if more > 1 and onward != endless and not @is_trading and @is_survey_stale(failures) {
+        onward = max(onward, @appraise(shelf, swap.parts[at], more))
+      }
+
+      next = one_longer(onward)
+    }
+
     prove every other in rule.to { rule.due(other, goal) <= rule.due(other, asked) } by {
       less_takes_less(rule, other, goal, asked)
     }
@@ -233,8 +280,7 @@ fn Search.follow(
   if supply.covered() >= target { return endless }
   links = @book.links_after(supply.item)
   surveys = @surveys.size
-  var turns =
-    links.map(id => if @is_direct { longest } else { @turn_of(shelf, supply, id, length: 0) })
+  var turns = links.map(id => @turn_of(shelf, supply, id, length: 0))
   var failures = @spent.failures
   loop {
     length = turns.min() else endless
@@ -249,9 +295,10 @@ fn Search.follow(
       failures = @spent.failures
     }
 
+    steps = if @is_direct { longest } else { length }
     for at, id in links {
       if turns[at] == length {
-        turns[at] = @attempt(edit shelf, edit supply, id, target, length)
+        turns[at] = @attempt(edit shelf, edit supply, id, target, steps)
       }
     }
   }

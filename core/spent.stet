@@ -10,6 +10,11 @@ import ./rulebook { LinkId }
 // what lets a small problem be searched in full.
 const spare_repeats = 200
 
+// Each of a need's own links starts afresh, which in a large family means searching it again for
+// every member. So while nothing is found, a round only forgets this many links, and twice as many
+// as it has surveyed. After that, all its searches share the limit on repeats.
+const spare_forgotten = 5_000
+
 pub type Spent {
   // Counts the events that could let a spent link work. Any of them puts every link in doubt.
   pub readonly changes: Size = 0,
@@ -18,6 +23,8 @@ pub type Spent {
   links: Map<LinkId, Failure> = Map(),
   // How many times a link has run out again after a change.
   repeats: Size = 0,
+  // How many links have been forgotten since a fresh search last found something.
+  forgotten: Size = 0,
 }
 
 data Failure {
@@ -52,3 +59,11 @@ pub fn Spent.add(edit self, id: LinkId, began: Size, length: Length, replaced: Q
 }
 
 pub fn Spent.note_change(edit self) { @changes += 1 }
+
+pub fn Spent.note_gain(edit self) { @forgotten = 0 }
+
+// Prepares for a fresh search, in a round whose survey has this many links.
+pub fn Spent.forget(edit self, surveyed: Size) {
+  if @forgotten > spare_forgotten + 2 * surveyed { return @note_change() }
+  self = Spent { forgotten: @forgotten + @links.size }
+}

@@ -17,26 +17,33 @@ pub fn Search.end_round(
 
   if length < @round { return @round }
   @round = replace(edit @next_round, endless)
-  if @surveys.pop() is some(survey) {
+
+  // A swap from an earlier pass has a turn at its own length, to trade for stock that was freed.
+  held = supply.swaps.map(swap => swap.gains.longest())
+  trade = held.filter(one => one > length).min() else endless
+  if @surveys.last() is some(survey) {
     if length >= survey.longest_chain() { @round = endless }
 
     // The links that were barred may be the way to plentiful stock, so they need another round.
-    if replace(edit @has_barred, false) and @scraps.write_off(@book, survey.links, shelf) {
-      @round = length + 1
+    if replace(edit @has_barred, false) {
+      @turns = Map()
+      if @scraps.write_off(@book, survey.links, shelf) { @round = length + 1 }
     }
+
+    // Where every round finds something, weighing the stock after each would only slow them down.
+    if @round != endless and length >= @next_appraisal {
+      @next_appraisal = length + length / 4
+      @round = max(@round, min(trade, @appraise(shelf, supply, more: 1, links)))
+    }
+
+    @surveys = []
   }
 
   if @round == endless or @round > longest { return @round }
-  @forget_spent()
+  @spent = Spent()
   @scraps.begin_round()
   @add_survey(shelf, supply, links, @round)
-  @round = max(@round, @length_from(supply.item))
-
-  // A swap from an earlier pass has a turn at its own length, to trade for stock that was freed.
-  for swap in supply.swaps {
-    if swap.gains.longest() > length { @round = min(@round, swap.gains.longest()) }
-  }
-
+  @round = min(trade, max(@round, @length_from(supply.item)))
   @round
 }
 
@@ -111,3 +118,6 @@ fn Search.add_survey(edit self, shelf: Shelf, supply: Supply, links: [LinkId], d
   if edit @asked is some(asked) { asked.extend(survey.links) }
   @surveys.push(survey)
 }
+
+// How many links the latest survey has.
+fn Search.surveyed(self) -> Size { @surveys.last()?.links.size else 0 }
