@@ -3,28 +3,27 @@
 // In such a plain bill, each item comes from its own stock and then from its one rule. So it makes
 // no difference to the totals which part draws first, and they can be found without a search.
 
-import ./rule { Quantity }
+import ./rule { Positive, Quantity }
 import ./rulebook { LinkId, Rulebook }
 import ./supply { Shelf }
 
-// An item's rules are only looked up once it runs out, so a need with stock nearby doesn't pay for
-// the whole of a large bill.
 type Bill {
   book: read Rulebook,
   context: [Text],
   shelf: read Shelf,
-  // The needed item comes first.
+  // The needed item and those that it leads to, nearest first, and where each is in that list.
   items: List<Item> = [],
   places: Map<Text, Size> = Map(),
+  // How many of the items have had their rules looked up.
+  explored: Size = 0,
 }
 
-// `parts` is none until it has been looked up, and empty if the item has no rule.
-data Item { name: Text, stock: Quantity, parts: List<Part>? = none }
-data Part { place: Size, quantity: Quantity }
-data Visit { place: Size, depth: Size }
+// `uses` is how many of the bill's rules have the item as a part.
+data Item { name: Text, stock: Quantity, parts: List<Part> = [], uses: Size = 0 }
+data Part { place: Size, quantity: Positive }
 
 // Returns how much of an item, up to `wanted`, these links and those after them can make from the
-// shelf. It's none if that depends on rules that aren't a plain bill.
+// shelf. It's none if they turn out not to be a plain bill.
 pub fn most_made(
   book: Rulebook,
   context: [Text],
@@ -37,66 +36,93 @@ pub fn most_made(
 
   var bill = Bill { book, context, shelf }
   _ = bill.place_of(item)
-  bill.items[0].parts = try bill.parts_by(links)
+  if not bill.explore_next(links) { return none }
 
-  var made: Quantity = 0, most = wanted, units = wanted
+  // The part that's explored doubles, so a need with stock nearby doesn't pay for a large bill.
+  loop {
+    order = try bill.top_down()
+    if bill.can_make(wanted, order) { return wanted }
+    if bill.explored == bill.items.size { return bill.most_up_to(wanted, order) }
+    size = 2 * bill.explored
+    while bill.explored < min(size, bill.items.size) {
+      if not bill.explore_next(book.links_after(bill.items[bill.explored].name)) { return none }
+    }
+  }
+}
+
+// Bisects, starting with what could be made if no stock were shared, since that's often the answer.
+fn Bill.most_up_to(self, wanted: Quantity, order: [Size]) -> Quantity {
+  claim result <= wanted
+
+  var unshared = @stocks()
+  for place in reverse order {
+    kits = @items[place].parts.map(part => unshared[part.place] / part.quantity)
+    unshared[place] += (kits.min() else 0)
+  }
+
+  var made: Quantity = 0, most = Int(min(unshared[0], i128(wanted))), units = most
   while made < most {
-    if try bill.can_make(units) { made = units } else { most = units - 1 }
+    if @can_make(units, order) { made = units } else { most = units - 1 }
     units = most - (most - made) / 2
   }
 
   made
 }
 
-// Passes what each item lacks on to its parts, nearest first, so that an item which several kits
-// share is visited at most once for each step. It goes on past an item that can't be had, to see
-// whether the rest is a plain bill.
-fn Bill.can_make(edit self, units: Quantity) -> Bool? {
-  var left = @items.map(item => i128(item.stock)), lacking = Deque<Visit>(), is_enough = true
+fn Bill.stocks(self) -> List<i128> { @items.map(item => i128(item.stock)) }
+
+// Passes what each item lacks on to its parts.
+fn Bill.can_make(self, units: Quantity, order: [Size]) -> Bool {
+  var left = @stocks()
   left[0] = -units
-  lacking.push_back(Visit { place: 0, depth: 0 })
-  while lacking.pop_front() is some(Visit { place, depth }) {
-    // Only a loop of rules could go this deep.
-    if depth >= @items.size { return none }
-
-    if @items[place].parts is none {
-      @items[place].parts = @parts_by(@book.links_after(@items[place].name))
-      for item in @items[left.size..] { left.push(item.stock) }
-    }
-
-    parts = try @items[place].parts
-    if parts.is_empty() { is_enough = false }
-    balance = replace(edit left[place], 0)
-    for part in parts {
+  for place in order {
+    if left[place] >= 0 { continue }
+    if @items[place].parts.is_empty() { return false }
+    for part in @items[place].parts {
       // All the stock together is far less than an i128 holds.
-      after = balance.checked_mul(part.quantity)?.checked_add(left[part.place]) else return false
-      if after < 0 and left[part.place] >= 0 {
-        lacking.push_back(Visit { place: part.place, depth: depth + 1 })
-      }
-
-      left[part.place] = after
+      left[part.place] =
+        left[place].checked_mul(part.quantity)?.checked_add(left[part.place]) else return false
     }
   }
 
-  is_enough
+  true
 }
 
-// Returns none if the links offer a choice, or any rule that a plain bill can't have.
-fn Bill.parts_by(edit self, links: [LinkId]) -> List<Part>? {
+// Returns the places of the items, with each after all that use it, or none if the rules loop.
+fn Bill.top_down(self) -> List<Size>? {
+  var uses = @items.map(item => item.uses), order: List<Size> = [0], done = 0
+  if uses[0] > 0 { return none }
+  while order.get(done) is some(place) {
+    done += 1
+    for part in @items[place].parts {
+      uses[part.place] -= 1
+      if uses[part.place] == 0 { order.push(part.place) }
+    }
+  }
+
+  if order.size == @items.size { order } else { none }
+}
+
+// Adds the next item's rule. Returns false if its links offer a choice, or aren't plain.
+fn Bill.explore_next(edit self, links: [LinkId]) -> Bool {
   var parts = List<Part>()
   for id in links {
     rule = @book.link(id).rule
     if not rule.suits(@context) { continue }
     if not parts.is_empty() or rule.from.quantity > 1 or rule.chaining is not :allowed {
-      return none
+      return false
     }
 
     for part in rule.to {
-      parts.push(Part { place: @place_of(part.item), quantity: part.quantity })
+      place = @place_of(part.item)
+      @items[place].uses += 1
+      parts.push(Part { place, quantity: part.quantity })
     }
   }
 
-  parts
+  @items[@explored].parts = parts
+  @explored += 1
+  true
 }
 
 fn Bill.place_of(edit self, item: Str) -> Size {

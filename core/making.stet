@@ -23,7 +23,10 @@ pub fn Search.begin_bill(
 
   covered = supply.covered()
   more = try most_made(@book, @context, shelf, supply.item, links, target - covered)
-  if covered + more == target or not @trade_up(edit shelf, edit supply) { return covered + more }
+  if covered + more == target or not @trade_parts(edit shelf, edit supply) { return covered + more }
+
+  // What one part gives up may be another's own item. It's further down the bill, so this ends.
+  while @trade_parts(edit shelf, edit supply) {}
   covered + (try most_made(@book, @context, shelf, supply.item, links, target - covered))
 }
 
@@ -46,21 +49,7 @@ pub fn Search.finish_bill(
   direct.apply(edit shelf, edit supply, id, goal, length: @book.links.size)
 }
 
-// Makes every part take its own item in place of its stand-ins, and returns whether any did.
-fn Search.trade_up(edit self, edit shelf: Shelf, edit supply: Supply) -> Bool {
-  proved require supply.is_sound(@book, @context)
-  claim @has_same_rules(old self)
-  claim supply.is_sound(@book, @context) and only_moved(old shelf, old supply, shelf, supply)
-  claim supply.has_same_cover(old supply)
-
-  // What a part gives up is further down the bill, so each pass is the last for at least one rule.
-  for pass in 0..@book.links.size {
-    if not @trade_parts(edit shelf, edit supply) { return pass > 0 }
-  }
-
-  true
-}
-
+// Has each part take its own item in place of its stand-ins, and returns whether any did.
 fn Search.trade_parts(edit self, edit shelf: Shelf, edit supply: Supply) -> Bool {
   proved require supply.is_sound(@book, @context)
   claim @has_same_rules(old self)

@@ -189,3 +189,9 @@ test "a bill that doubles at every level is settled at once, if the stock is one
   plan = plan_for(levels.flat_map(level => level), needs_of("9 k0"), "5 k1, {(1 << 49) - 1} k50")
   expect plan.shortages.map(shortage => shortage.quantity) == [7]
 }
+
+test "a bill whose parts are needed at every depth is settled at once, if there's no stock" {
+  parts = List.filled_by(50_000, i => "p{50_000 - i}")
+  rules = [rule("top > {parts.join(", ")}")] + List.filled_by(50_000, i => rule("p{i} > p{i + 1}"))
+  expect outcome(plan_for(rules, needs_of("1000000 top"), "")) == "short 1000000 top"
+}
