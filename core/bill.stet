@@ -22,21 +22,20 @@ type Bill {
 data Item { name: Text, stock: Quantity, parts: List<Part> = [], uses: Size = 0 }
 data Part { place: Size, quantity: Positive }
 
-// Returns how much of an item, up to `wanted`, these links and those after them can make from the
-// shelf. It's none if they turn out not to be a plain bill.
+// Returns how much of its item, up to `wanted`, a link and those after it can make from the shelf.
+// It's none if they turn out not to be a plain bill.
 pub fn most_made(
   book: Rulebook,
   context: [Text],
   shelf: Shelf,
-  item: Str,
-  links: [LinkId],
+  first: LinkId,
   wanted: Quantity,
 ) -> Quantity? {
   claim if result is some(most) { most <= wanted }
 
   var bill = Bill { book, context, shelf }
-  _ = bill.place_of(item)
-  if not bill.explore_next(links) { return none }
+  _ = bill.place_of(book.link(first).rule.from.item)
+  if not bill.explore_next([first]) { return none }
 
   // The part that's explored doubles, so a need with stock nearby doesn't pay for a large bill.
   loop {

@@ -97,8 +97,7 @@ pub fn Job.draw_for(
 
   // Members with the same link and tags are alike while they hold nothing. So once one has found
   // nothing, its search goes on for them all.
-  kinds = @kinds_of(members)
-  var fruitless = Map<Size, Search>()
+  var fruitless = Map<(LinkId, [Text]), Search>()
   latest = 1
   while length != endless and latest <= longest {
     invariant every item: Text {
@@ -113,7 +112,8 @@ pub fn Job.draw_for(
       quantity = @needs[member.need].quantity
       if supplies[at].covered() == quantity { continue }
       edit search = searches[at]
-      if supplies[at].swaps.is_empty() and fruitless.get(kinds[at]) is some(alike) {
+      kind = (member.link, @needs[member.need].context[..])
+      if supplies[at].swaps.is_empty() and fruitless.get(kind) is some(alike) {
         if length < alike.round {
           soonest = min(soonest, alike.round)
           continue
@@ -125,7 +125,10 @@ pub fn Job.draw_for(
       search.apply(edit shelf, edit supplies[at], member.link, quantity, length)
       if supplies[at].covered() == quantity { continue }
       next = search.end_round(shelf, supplies[at], [member.link], length, longest)
-      if supplies[at].swaps.is_empty() { fruitless[kinds[at]] = search }
+      if supplies[at].swaps.is_empty() and @positions[supplies[at].item].size > 1 {
+        fruitless[kind] = search
+      }
+
       soonest = min(soonest, next)
       latest = max(latest, next)
     }
@@ -138,16 +141,6 @@ pub fn Job.draw_for(
   }
 
   supplies
-}
-
-// Numbers the members, so that those with the same link and tags have the same number.
-fn Job.kinds_of(self, members: [Member]) -> List<Size> {
-  var numbers = Map<(LinkId, [Text]), Size>(), kinds = List<Size>()
-  for member in members {
-    kinds.push(numbers.get_or_insert((member.link, @needs[member.need].context), numbers.size))
-  }
-
-  kinds
 }
 
 pub fn Job.covers_all(self, members: [Member], supplies: [Supply]) -> Bool {

@@ -6,13 +6,13 @@
 
 part of search
 
-// Returns how much of `target` a supply can come to by these links, if they start a plain bill. One
+// Returns how much of `target` a supply can come to by a link, if that starts a plain bill. One
 // that would be left short first trades for any stock that has been freed since its last turn.
 pub fn Search.begin_bill(
   edit self,
   edit shelf: Shelf,
   edit supply: Supply,
-  links: [LinkId],
+  id: LinkId,
   target: Quantity,
 ) -> Quantity? {
   proved require supply.is_sound(@book, @context)
@@ -22,12 +22,12 @@ pub fn Search.begin_bill(
   claim if result is some(most) { most <= target }
 
   covered = supply.covered()
-  more = try most_made(@book, @context, shelf, supply.item, links, target - covered)
+  more = try most_made(@book, @context, shelf, id, target - covered)
   if covered + more == target or not @trade_parts(edit shelf, edit supply) { return covered + more }
 
   // What one part gives up may be another's own item. It's further down the bill, so this ends.
   while @trade_parts(edit shelf, edit supply) {}
-  covered + (try most_made(@book, @context, shelf, supply.item, links, target - covered))
+  covered + (try most_made(@book, @context, shelf, id, target - covered))
 }
 
 // Brings a supply up to the goal that `begin_bill` gave, by the bill's first link. The search was

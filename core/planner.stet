@@ -110,15 +110,17 @@ fn Planner.serve(edit self, job: Job, need: Size) {
   claim keeps_shares(old @supplies, @supplies, job.book, job.needs)
 
   target = job.needs[need].target(@supplies[need].from_stock)
-  var search = job.search_for(need)
+  tags = job.context + job.needs[need].context
   untied = job.book.links_from(job.needs[need].item).filter(id => {
-    job.book.link(id).rule.tie is none and search.may_use(job.book.link(id).rule)
+    job.book.link(id).rule.tie is none and job.book.link(id).rule.suits(tags)
   })
 
-  most = search.begin_bill(edit @shelf, edit @supplies[need], untied, target)
+  [first] = untied else return @substitute(job, need, untied, target)
+  var search = job.search_for(need)
+  most = search.begin_bill(edit @shelf, edit @supplies[need], first, target)
   @substitute(job, need, untied, most else target)
-  if most is some(goal) and @supplies[need].covered() < goal and untied is [id] {
-    search.finish_bill(edit @shelf, edit @supplies[need], id, goal)
+  if most is some(goal) and @supplies[need].covered() < goal {
+    search.finish_bill(edit @shelf, edit @supplies[need], first, goal)
   }
 }
 
