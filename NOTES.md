@@ -56,6 +56,8 @@ These are the package's own:
   a plain bill, since no step could state the quantity.
 - In a plain bill, the parts that share an item's stock get it shortest chains first. Where there
   are too many ways to try, they get the rest in the kits' order. The totals are the same.
+- A plain bill that would still be short trades all the stand-ins that it may for stock that a tie
+  has freed.
 - Each need is rounded up by itself. What a batch could cover beyond one need isn't given to
   another.
 - A plan's lines for one need are in the order of their rules' ranks, and not of their lengths.

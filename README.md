@@ -229,9 +229,9 @@ Unless its rules are a [plain bill](#bills-of-materials), a need can also be sho
 - Inside a chain, a kit is asked for all that's missing, so its first part can starve the rest. With
   `top > 2 a`, `a > b + c`, `b > d`, `c > d`, `a > e` and `e > f`, two d and an f don't make a top.
 - Where many kits or uneven ratios lead into each other, there can be too many ways to combine the
-  scraps. The search then stops looking for the smallest, for that need. So the need may get a
-  longer chain, or be short of what those scraps could have covered. The plan doesn't say when that
-  happens.
+  scarce stock. The search then stops looking for the smallest stocks, for that need. So the need
+  may get a longer chain, or be short of what they could have covered, even all of it. The plan
+  doesn't say when that happens.
 
 The rules themselves can't say everything:
 - A tie binds only the list's own needs. Its rules may start a chain but never continue one, and an
@@ -244,6 +244,11 @@ families of ten items, 50,000 needs took under half a second, and so did one cha
 With 3,000 random rules and kits all looping into each other, 500 needs took up to 2 seconds. Ties
 add to that, since the needs that are still short are searched again after one is made.
 
+A plain bill of 12,000 rules with tight stock took up to half a second. Gathering one unit from 300
+steps took under 0.1, and so did 1,000 tied needs for 100 revisions of a part. One short need among
+80 pack sizes usually takes milliseconds, and took up to 1 second with odd packs that couldn't be
+combined.
+
 A lot costs two plain plans if all the remaining units fit, and otherwise one more for each halving
 of their number: about 9 in all for 100 units, and 32 for a billion. The stock isn't copied for
 those. A thousand orders for 100 units of 20 needs, with 50,000 items in stock, took from 0.1 to about 2
@@ -255,17 +260,20 @@ Some unusual rules cost much more, so don't plan with rules from someone you don
 - Time is quadratic in the stand-ins that one need uses, and in ties that each wait for stock from
   the next. 20,000 such stand-ins took 1 second, and 2,000 such ties took 5.
 - Each length at which a need finds some stock takes a search of its own. A chain of 1,000 steps
-  with stock at every one took 1 second. It's worse if that stock is too little to use: 2,000 steps
-  with a useless scrap beside each took about 20 seconds, and gathering one unit from 300 steps took
-  about 10.
+  with stock at every one took under half a second, and about twice that behind a tie. With a kit at
+  each of 2,000 such steps it took 3 seconds. It's worse if that stock is too little to use: 2,000
+  steps with a useless scrap beside each took up to 20 seconds.
+- A tie's needs only share a search if they have the same item and tags. If those 1,000 needs for
+  100 revisions all differ, they take 4 seconds.
 - Where two parts of a kit lead to the same next kit, the chains double at each level, for as long
-  as the stock lasts. 22 such levels took 17 seconds, even though the need ended up short.
+  as the stock lasts. 22 such levels took 17 seconds, even though the need ended up short. A plain
+  bill only pays that for the units that it gets, each of whose chains has a line.
 - An order can have a lot for every unit, if one unit makes a tie that several wouldn't, and the
   stock that causes this is always freed again by another tie.
 - No limit is set on a chain's length, but following one is recursive. With a program's default
   stack, it panics at about 130,000 steps, and `stet build --stack` gives it more. That only happens
-  where a need is still short after every shorter chain, and there's stock that far away. Rules that
-  lead to no stock are never followed.
+  where there's stock that far away, and a need is still short after every shorter chain, or for a
+  tie, after every chain of half the length. Rules that lead to no stock are never followed.
 
 ## What's proved
 
@@ -296,9 +304,9 @@ For any orders:
   and names the first such order.
 
 The proofs stop there. They don't say which stand-in is chosen, or that one is found or a unit is
-built at all. So a shortage doesn't prove that the stock can't cover it. Nor do they cover an
-order's shortages, the names in a lot's `ties`, how a line prints, or whether and how soon a call
-returns.
+built at all, even in a plain bill. So they don't show that the stock can't cover a shortage. Nor do
+they cover an order's shortages, the names in a lot's `ties`, how a line prints, or whether and how
+soon a call returns.
 
 ## What's only tested
 
@@ -324,7 +332,7 @@ returns.
 - **That a chain never comes back to an item,** and that lines are in the order of the needs.
 - **That `Rulebook` accepts rules that make sense,** and names the right fault in the others.
 - **That planning finishes, without a panic.** That includes a chain of 100,000 steps, dead ends of
-  400,000, and 60 layers of kits with scarce parts.
+  400,000, 60 layers of kits with scarce parts, long rows of revisions and families of pack sizes.
 
 Some indexes, sums and ranges are checked at run time, such as that no stock falls below zero when a
 failed tie is undone. The proofs rely on those checks, so a bug there would panic, and not return a

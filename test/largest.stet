@@ -96,8 +96,20 @@ fn fill_limited_orders(count: Size, units: Quantity) {
   }
 }
 
+// Every step of the bill is a kit with one shared part, which is enough for three units.
+fn make_deep_bill() {
+  rules = List.filled_by(2_000, i => {
+    Rule { ..one_for_one("p{i}", "p{i + 1}"), to: [Amount("p{i + 1}"), Amount("screw")] }
+  })
+
+  stock: Map<Text, Quantity> = Map.of_pairs([("p2000", 5), ("screw", 7_999)])
+  plan = standin.plan(Rulebook(rules), [Need("p0", Int.max_value())], [], stock)
+  if plan.leftover.get("p2000") != 2 { panic("the screws should have made three units") }
+}
+
 fn main() {
   follow_long_chain()
+  make_deep_bill()
   pass_over_dead_end(200_000)
 
   // A build that isn't optimized fits about twice as many steps on its stack.
