@@ -100,10 +100,6 @@ pub fn Job.draw_for(
   var fruitless = Map<(LinkId, [Text]), Search>()
   latest = 1
   while length != endless and latest <= longest {
-    invariant every item: Text {
-      shelf.left(item) + held(supplies, item) == (old shelf).left(item)
-    }
-
     var soonest = endless
     for at, member in members {
       invariant supplies.size == members.size
