@@ -74,7 +74,7 @@ It chooses like this:
 1. Every need takes its own item from stock, before anything is used as a stand-in.
 2. In the list's order, each need that's still short takes what is one step away, then what is two
    steps away, and so on, until it's covered or has reached its limit. One need may mix several
-   chains, of any lengths.
+   chains, of any lengths. A chain never comes back to an item that it has already replaced.
 3. Among chains of one length, the first step's rank and place among the rules decide, then the
    second step's, and so on.
 4. A kit is as long as the longest chain of its parts. Each part takes its own stock, and then its
@@ -234,6 +234,7 @@ Unless its rules are a [plain bill](#bills-of-materials), a need can also be sho
   doesn't say when that happens.
 
 The rules themselves can't say everything:
+- A rule that would call for more of a part than an Int holds replaces only as much as fits.
 - A tie binds only the list's own needs. Its rules may start a chain but never continue one, and an
   item that it replaced may still be a stand-in or part of a kit. It never replaces part of a need.
 - A context is only tags, so it can't cap how much is replaced. A need's `limit` does that, but for
