@@ -3,12 +3,8 @@
 import random
 import standin { Amount, Need, Order, Plan, Quantity, Rule, Rulebook }
 import ./random as plans { judge }
-import ./shorthand { needs_of, rule, rules_of, stock_of, tied }
+import ./shorthand { needs_of, plan_for, rule, rules_of, short_of, stock_of, tied }
 import ./worlds { World }
-
-fn plan_for(rules: [Rule], needs: [Need], stock: Str) -> Plan {
-  standin.plan(Rulebook(rules), needs, [], stock_of(stock))
-}
 
 // Says what's short, and what's left.
 fn outcome(plan: Plan) -> Text {
@@ -100,10 +96,6 @@ fn Workshop.serve(edit self, needs: [Need]) -> List<Int> {
   }
 
   short
-}
-
-fn short_of(plan: Plan, need: Size) -> Int {
-  plan.shortages.first_where(shortage => shortage.need == need)?.quantity else 0
 }
 
 // Adds needs for the bill's own parts, and rules that no need may use or can reach.

@@ -1,7 +1,7 @@
 // Inputs on which a careless search would take exponential or quadratic time.
 
 import standin { Need, Order, Quantity, Rule, Rulebook }
-import ./shorthand { needs_of, revised, rule, stock_of, summary }
+import ./shorthand { needs_of, pair, revised, rule, stock_of, summary, tied }
 
 test "scraps in a family of parts don't make the search try every path" {
   var rules = List<Rule>(), scraps = List<Text>()
@@ -87,7 +87,7 @@ test "a scrap that a part has used up doesn't cost a round for each step of a lo
 }
 
 test "a tie over thousands of needs turns on its last unit" {
-  book = Rulebook([Rule { ..rule("a > x"), tie: "pair" }, Rule { ..rule("b > y"), tie: "pair" }])
+  book = Rulebook(pair)
   needs = List.filled(10_000, Need("a", 1)) + List.filled(10_000, Need("b", 1))
   expect standin.plan(book, needs, [], stock_of("10000 x, 9999 y")).lines.is_empty()
   expect standin.plan(book, needs, [], stock_of("10000 x, 10000 y")).shortages.is_empty()
@@ -96,7 +96,7 @@ test "a tie over thousands of needs turns on its last unit" {
 test "thousands of ties are made in one plan" {
   var rules = List<Rule>(), needs = List<Need>(), stock = Map<Text, Quantity>()
   for i in 0..10_000 {
-    rules.push(Rule { ..rule("old{i} > new{i}"), tie: "pair{i / 2}" })
+    rules.push(tied("old{i} > new{i}", "pair{i / 2}"))
     needs.push(Need("old{i}", 1))
     stock["new{i}"] = 1
   }
@@ -106,13 +106,10 @@ test "thousands of ties are made in one plan" {
 }
 
 test "a large tie that fails isn't tried again after each of thousands of others" {
-  var rules: List<Rule> = [
-    Rule { ..rule("a > x"), tie: "large" },
-    Rule { ..rule("b > y"), tie: "large" },
-  ]
+  var rules: List<Rule> = [tied("a > x", "large"), tied("b > y", "large")]
   var needs = needs_of("b"), stock = stock_of("99999 x, 99999 new")
   for i in 0..20_000 {
-    rules.push(Rule { ..rule("old{i} > new"), tie: "pair{i / 2}" })
+    rules.push(tied("old{i} > new", "pair{i / 2}"))
     needs.append([Need("a", 1), Need("old{i}", 1)])
     stock["old{i}"] = i % 2
   }

@@ -1,5 +1,5 @@
 import standin { Lot, Need, Order, OrderTooLarge, Outcome, Production, Rule, Rulebook, Shortage }
-import ./shorthand { needs_of, rule, rules_of, stock_of, tied }
+import ./shorthand { in_stock, needs_of, pair, plan_for, rule, rules_of, stock_of, tied }
 
 fn order(units: Int, needs: Str, tags: List<Text> = []) -> Order {
   Order(units, needs_of(needs), tags)
@@ -25,9 +25,7 @@ fn described(production: Production) -> List<Text> {
   production.outcomes.map(outcome => describe(outcome))
 }
 
-fn left(production: Production) -> Text {
-  production.leftover.filter_map((item, n) => if n > 0 { "{n} {item}" } else { none }).join(", ")
-}
+fn left(production: Production) -> Text { in_stock(production.leftover) }
 
 test "a unit that can't be finished leaves its parts for the next order" {
   orders = [order(10, "frame, 2 wheel"), order(6, "frame, ski")]
@@ -128,7 +126,7 @@ test "a tie converts only the units that can't be built as listed" {
 }
 
 test "a lot goes on by an untied stand-in that ranks below a tie" {
-  rules = [tied("a > x"), tied("b > y"), Rule { ..rule("a > w"), rank: 1 }]
+  rules = pair + [Rule { ..rule("a > w"), rank: 1 }]
   with_tie = "4 of (4 x for 4 a [a>x], 4 y for 4 b [b>y]) with pair"
   expect described(produce(rules, [order(10, "a, b")], "2 a, 10 b, 3 w, 4 x, 4 y"))
     == ["5 of (2 a, 3 w for 3 a [a>w], 5 b); {with_tie}; 1 unbuilt; short 1 a"]
@@ -137,7 +135,7 @@ test "a lot goes on by an untied stand-in that ranks below a tie" {
 }
 
 test "units that could be covered without the lot's tie don't fit it" {
-  rules = [tied("a > x"), tied("b > y"), rule("a > w")]
+  rules = pair + [rule("a > w")]
   expect described(produce(rules, [order(10, "a, b")], "10 b, 10 w, 4 x, 4 y"))
     == ["4 of (4 x for 4 a [a>x], 4 y for 4 b [b>y]) with pair; 6 of (6 w for 6 a [a>w], 6 b)"]
 }
@@ -164,11 +162,11 @@ test "a lot's ties are in alphabetical order, whatever their case" {
 }
 
 test "a two-way tie's second direction starts a new lot, which gives the name once" {
-  pair = [tied("a > x"), tied("b > y")].map(one => Rule { ..one, two_way: true })
+  two_way = pair.map(one => Rule { ..one, two_way: true })
   forward = rules_of("x > p; y > p").map(one => Rule { ..one, only_if: ["old"] })
   backward = rules_of("a > p; b > p").map(one => Rule { ..one, unless: ["old"] })
   needs = [Need("a", 1, ["old"]), Need("b", 1, ["old"]), Need("x", 1), Need("y", 1)]
-  expect ties_by_lot(produce(pair + forward + backward, [Order(5, needs)], "2 x, 2 y, 99 p"))
+  expect ties_by_lot(produce(two_way + forward + backward, [Order(5, needs)], "2 x, 2 y, 99 p"))
     == ["2: pair", "3: pair"]
 }
 
@@ -189,11 +187,10 @@ test "a unit is built as its plain list says, even if forbidding the other ties 
   stock = "b2, c2, s, z, 99 new"
   production = produce(rules, [order(1, needs)], stock)
   expect ties_by_lot(production) == ["1: first freeing"]
-  expect production.outcomes[0].lots[0].lines
-    == standin.plan(Rulebook(rules), needs_of(needs), [], stock_of(stock)).lines
+  expect production.outcomes[0].lots[0].lines == plan_for(rules, needs_of(needs), stock).lines
 
   allowed = rules.filter(rule => rule.tie != "failing")
-  without = standin.plan(Rulebook(allowed), needs_of(needs), [], stock_of(stock))
+  without = plan_for(allowed, needs_of(needs), stock)
   expect without.lines.all(line => line.chain.first()?.rule != "a1>x")
 }
 
@@ -208,8 +205,7 @@ test "no two orders' shortages count on the same stock, and none of it is taken"
 test "unbuilt units are planned with their order's tags, and may make any tie" {
   expect described(produce(pads, [order(2, "pad, frame", ["e-bike"])], "9 resin, ceramic"))
     == ["2 unbuilt; short 1 pad; short 2 frame"]
-  expect described(produce([tied("a > x"), tied("b > y")], [order(2, "a, b, m")], "2 x, 2 y"))
-    == ["2 unbuilt; short 2 m"]
+  expect described(produce(pair, [order(2, "a, b, m")], "2 x, 2 y")) == ["2 unbuilt; short 2 m"]
 }
 
 test "where needs compete, unbuilt units may show no shortage" {
@@ -244,6 +240,6 @@ test "no limit is too large for an order" {
 
 test "no lot makes a tie that would pass a limit, and nor do unbuilt units" {
   orders = [Order(5, [Need("a", 2), Need("b", 2, limit: 1)])]
-  expect described(produce([tied("a > x"), tied("b > y")], orders, "4 a, 10 b, 99 x, 99 y"))
+  expect described(produce(pair, orders, "4 a, 10 b, 99 x, 99 y"))
     == ["2 of (4 a, 4 b); 3 unbuilt; short 6 a"]
 }

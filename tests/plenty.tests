@@ -2,6 +2,7 @@
 
 import standin { Amount, Need, Rule }
 import ./random { own_item_for }
+import ./shorthand { short_of }
 import ./worlds { World, plenty }
 
 test "no need is short of what plentiful items could cover, whatever scraps there are" {
@@ -48,7 +49,7 @@ test "plentiful items cover as much as a limit allows, by the shortest chains if
       steps = fewest_steps(world, need) else continue
       missing = need.quantity - own_item_for(plan, at)
       allowed = min(missing, need.limit else missing)
-      short = plan.shortages.first_where(shortage => shortage.need == at)?.quantity else 0
+      short = short_of(plan, at)
       expect short == missing - allowed
       if allowed == 0 { continue }
       if short > 0 { stopped += 1 }

@@ -16,18 +16,18 @@ fn taken(plan: Plan) -> List<Text> { plan.lines.map(line => "{line.quantity} {li
 
 fn one_of_each(size: Size) -> List<Text> { List.filled_by(size, i => "1 p{i + 1}") }
 
-const pair: List<Rule> = [tied("a > p1"), tied("b > y")]
+const row_tie: List<Rule> = [tied("a > p1"), tied("b > y")]
 
 test "a thousand tied needs share a hundred revisions" {
   needs = List.filled(1_000, Need("a", 1)) + [Need("b", 1)]
-  plan = standin.plan(Rulebook(pair + row(100)), needs, [], row_stock(100, 10))
+  plan = standin.plan(Rulebook(row_tie + row(100)), needs, [], row_stock(100, 10))
   expect taken(plan) == List.filled_by(1_000, at => "1 p{at / 10 + 1}") + ["1 y"]
   expect plan.shortages.is_empty()
 }
 
 test "one tied need takes a thousand revisions" {
   needs = [Need("a", 1_000), Need("b", 1)]
-  plan = standin.plan(Rulebook(pair + row(1_000)), needs, [], row_stock(1_000, 1))
+  plan = standin.plan(Rulebook(row_tie + row(1_000)), needs, [], row_stock(1_000, 1))
   expect taken(plan) == one_of_each(1_000) + ["1 y"]
   expect plan.shortages.is_empty()
 }
@@ -75,7 +75,7 @@ test "a tie over a row still waits its turn beside an untied row" {
   stock["b"] = 1
   needed = each(300, 400)
   needs = [Need("a", needed), Need("b", 1)]
-  expect taken(standin.plan(Rulebook(pair + row(400) + rival), needs, [], stock))[0] == "1 p1"
+  expect taken(standin.plan(Rulebook(row_tie + row(400) + rival), needs, [], stock))[0] == "1 p1"
 
   // One step further away, the tie comes too late for a need that the other row covers.
   later = [tied("a > p0"), tied("b > y"), rule("p0 > p1")]

@@ -1,7 +1,7 @@
 // A need takes its shortest chains first.
 
 import standin { Rule }
-import ./shorthand { revised, rule, rules_of }
+import ./shorthand { pair, revised, rule, rules_of }
 
 fn ranked(text: Str, rank: Int) -> Rule { Rule { ..rule(text), rank } }
 
@@ -45,8 +45,7 @@ test "what a short chain rounded up can serve a longer one" {
 }
 
 test "a tie is as long as the longest chain of its needs" {
-  tie = rules_of("a > x; b > y").map(one => Rule { ..one, tie: "pair" })
-  rules = tie + rules_of("y > m; m > n; p > q") + [ranked("a > p", 1)]
+  rules = pair + rules_of("y > m; m > n; p > q") + [ranked("a > p", 1)]
   expect revised(rules, "a, b", "x, n, q, b") == "1 q for 1 p [p>q] for 1 a [a>p]; 1 b"
   expect revised(rules, "a, b", "x, n, b")
     == "1 x for 1 a [a>x]; 1 n for 1 m [m>n] for 1 y [y>m] for 1 b [b>y]"

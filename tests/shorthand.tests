@@ -1,4 +1,4 @@
-// Lets a test write rules, needs and stock as short texts.
+// Lets a test write rules, needs and stock as short texts, and read a plan the same way.
 
 import standin { Amount, Need, Plan, Quantity, Rule, Rulebook }
 
@@ -21,6 +21,8 @@ pub fn rule(text: Str) -> Rule {
 
 pub fn tied(text: Str, tie: Str = "pair") -> Rule { Rule { ..rule(text), tie } }
 
+pub const pair: List<Rule> = [tied("a > x"), tied("b > y")]
+
 // Reads "a > b; b > c, d" as two rules.
 pub fn rules_of(text: Str) -> List<Rule> { text.split(';').map(piece => rule(piece)) }
 
@@ -32,6 +34,19 @@ pub fn stock_of(text: Str) -> Map<Text, Quantity> {
   var stock = Map<Text, Quantity>()
   for amount in amounts(text) { stock[amount.item] = amount.quantity }
   stock
+}
+
+pub fn plan_for(rules: [Rule], needs: [Need], stock: Str) -> Plan {
+  standin.plan(Rulebook(rules), needs, [], stock_of(stock))
+}
+
+pub fn short_of(plan: Plan, need: Size) -> Int {
+  plan.shortages.first_where(shortage => shortage.need == need)?.quantity else 0
+}
+
+// Lists what's in stock, in the form that `stock_of` reads.
+pub fn in_stock(stock: Map<Text, Quantity>) -> Text {
+  stock.filter_map((item, n) => if n > 0 { "{n} {item}" } else { none }).join(", ")
 }
 
 pub fn summary(plan: Plan) -> Text {

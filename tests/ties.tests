@@ -1,12 +1,10 @@
 import standin { Need, Rule, Rulebook }
-import ./shorthand { needs_of, revised, rule, stock_of, summary, tied }
+import ./shorthand { needs_of, pair, plan_for, revised, rule, stock_of, summary, tied }
 
 fn shortages(rules: [Rule], needs: Str, stock: Str) -> Text {
-  plan = standin.plan(Rulebook(rules), needs_of(needs), [], stock_of(stock))
+  plan = plan_for(rules, needs_of(needs), stock)
   plan.shortages.map(shortage => "{shortage.quantity} {shortage.item}").join(", ")
 }
-
-const pair: List<Rule> = [tied("a > x"), tied("b > y")]
 
 test "a tie replaces all of its items, even those in stock" {
   expect revised(pair, "2 a, 3 b", "a, 3 b, 9 x, 9 y") == "2 x for 2 a [a>x]; 3 y for 3 b [b>y]"
@@ -23,7 +21,7 @@ test "a tie that's one short is left alone" {
 
 test "a tie is left alone if one of its items isn't needed" {
   expect revised(pair, "a", "x, y") == "short 1 a"
-  plan = standin.plan(Rulebook(pair), [Need("a", 1), Need("b", 0)], [], stock_of("x, y"))
+  plan = plan_for(pair, [Need("a", 1), Need("b", 0)], "x, y")
   expect summary(plan) == "short 1 a"
 }
 
