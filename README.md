@@ -321,7 +321,7 @@ soon a call returns.
 - **That a need takes all that its limit allows,** and that a limit of its quantity or more changes
   nothing. 15,000 more random problems, with limits, have the same plans as the plain planner's.
 - **That a plain bill gets all that the stock can make.** Thousands of random bills, of up to seven
-  levels and three spares, are compared with a workshop that makes one unit at a time. That includes
+  levels and three spares, are compared with a model that makes one unit at a time. That includes
   limits, orders and stock that a tie frees.
 - **That a stand-in isn't overlooked.** On random problems, some with quantities up to the largest
   Int, no need is short and under its limit while an untied rule's whole kit for it is left over.

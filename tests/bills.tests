@@ -2,7 +2,7 @@
 
 import random
 import standin { Amount, Need, Order, Plan, Quantity, Rule, Rulebook }
-import ./random as plans { judge }
+import ./judge { judge }
 import ./shorthand { needs_of, plan_for, rule, rules_of, short_of, stock_of, tied }
 import ./worlds { World }
 
@@ -51,25 +51,25 @@ test "a bill with rows of spare parts is covered by stock that's just enough" {
   expect standin.plan_orders(Rulebook(rules), orders, [], stock_of(stock)).outcomes[0].unbuilt == 0
 }
 
-// The rest judge random bills by a workshop that makes one unit at a time.
+// The rest judge random bills by a slow model, which assembles one unit at a time.
 
-data Workshop { parts: Map<Text, List<Amount>>, stock: Map<Text, Quantity> }
+data Assembler { parts: Map<Text, List<Amount>>, stock: Map<Text, Quantity> }
 
-fn Workshop.new(bill: World) -> Workshop {
-  Workshop {
+fn Assembler.new(bill: World) -> Assembler {
+  Assembler {
     parts: Map.of(bill.rules, one => (copy one.from.item, copy one.to)),
     stock: bill.stock,
   }
 }
 
 // Takes as much of this as there is, and returns what's lacking.
-fn Workshop.fetch(edit self, item: Str, quantity: Int) -> Int {
+fn Assembler.fetch(edit self, item: Str, quantity: Int) -> Int {
   fetched = min(quantity, @stock.get(item) else 0)
   if fetched > 0 { @stock[item] -= fetched }
   quantity - fetched
 }
 
-fn Workshop.make(edit self, item: Str, quantity: Int) -> Bool {
+fn Assembler.make(edit self, item: Str, quantity: Int) -> Bool {
   if quantity == 0 { return true }
   parts = @parts.get(item) else return false
   for part in copy parts {
@@ -80,7 +80,7 @@ fn Workshop.make(edit self, item: Str, quantity: Int) -> Bool {
 }
 
 // Returns what each need is short of.
-fn Workshop.serve(edit self, needs: [Need]) -> List<Int> {
+fn Assembler.serve(edit self, needs: [Need]) -> List<Int> {
   var short = List<Int>()
   for need in needs { short.push(@fetch(need.item, need.quantity)) }
   for at, need in needs {
@@ -124,12 +124,12 @@ test "each need gets all that the stock left at its turn can make" {
     for world in [bill, bill.with_others(seed).with_limits(seed)] {
       plan = world.plan()
       judge(world, plan)
-      var workshop = Workshop { ..Workshop(bill), stock: world.stock }
+      var assembler = Assembler { ..Assembler(bill), stock: world.stock }
       expect List.filled_by(world.needs.size, at => short_of(plan, at))
-        == workshop.serve(world.needs)
+        == assembler.serve(world.needs)
 
       // So no part has a stand-in while its own item is left, which could cost a later need.
-      expect plan.leftover == workshop.stock
+      expect plan.leftover == assembler.stock
       if plan.shortages.is_empty() { covered += 1 } else { short += 1 }
     }
   }
@@ -144,9 +144,9 @@ test "an order builds all the units that the stock can make" {
     bill = World.of_bill(seed, levels, width)
     orders = [Order(bill.needs[0].quantity, needs_of("top"))]
     production = standin.plan_orders(Rulebook(bill.rules), orders, [], bill.stock)
-    var workshop = Workshop(bill)
-    expect [production.outcomes[0].unbuilt] == workshop.serve(bill.needs)
-    expect production.leftover == workshop.stock
+    var assembler = Assembler(bill)
+    expect [production.outcomes[0].unbuilt] == assembler.serve(bill.needs)
+    expect production.leftover == assembler.stock
   }
 }
 
@@ -171,8 +171,8 @@ test "a bill makes the most of the stock that a tie frees after its first turn" 
 
     plan = world.plan()
     judge(world, plan)
-    var workshop = Workshop(bill)
-    expect [short_of(plan, 0)] == workshop.serve(bill.needs)
+    var assembler = Assembler(bill)
+    expect [short_of(plan, 0)] == assembler.serve(bill.needs)
   }
 }
 

@@ -1,11 +1,12 @@
-// Judges the lots for random orders by the ticket's words. A lot may be any number that fits where
-// one more wouldn't, so this replays the lots that were chosen, and asks the model about each.
+// Judges the lots for random orders by the steps under "Orders" in README.md. A lot may be any
+// number that fits where one more wouldn't, so this replays the lots that were chosen, and asks the
+// model about each.
 
 import random
 import standin { Need, Order, Outcome, Plan, Production, Quantity, Rulebook }
+import ./judge { judge, rule_of }
 import ./model { TieWay, model_plan }
-import ./random as plans { judge, rule_of }
-import ./worlds { World }
+import ./worlds { World, varied_worlds }
 
 // The world's needs are what the orders choose from.
 data Shop { world: World, orders: List<Order> }
@@ -144,14 +145,7 @@ fn Shop.judge_lots(self, production: Production) {
 }
 
 fn shops(seed: Size, scale: Int) -> List<Shop> {
-  worlds = [
-    World(seed),
-    World.of_ties(seed).with_separate_parts(seed),
-    World.of_trades(seed),
-    World.of_chains(seed, most: 3),
-  ]
-
-  worlds.map(world => Shop(world, seed, scale))
+  varied_worlds(seed).map(world => Shop(world, seed, scale))
 }
 
 test "with any kits and any number of units, each lot keeps the rules of a plain list" {

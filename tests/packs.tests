@@ -3,7 +3,7 @@
 
 import random
 import standin { Amount, Need, Order, Quantity, Rule, Rulebook }
-import ./random as plans { judge }
+import ./judge { judge }
 import ./shorthand { revised, rule, stock_of }
 import ./worlds { World, plenty }
 

@@ -1,7 +1,7 @@
 // Judges plans for large webs of rules by what the plentiful items alone could cover.
 
 import standin { Amount, Need, Rule }
-import ./random { own_item_for }
+import ./judge { own_item_for }
 import ./shorthand { short_of }
 import ./worlds { World, plenty }
 

@@ -114,6 +114,16 @@ pub fn World.of_chains(seed: Size, most: Positive) -> World {
   World { rules, needs: [Need("a", 1 + rng.below(most))], context: [], stock }
 }
 
+// One small world of each kind.
+pub fn varied_worlds(seed: Size) -> List<World> {
+  [
+    World(seed),
+    World.of_ties(seed).with_separate_parts(seed),
+    World.of_trades(seed),
+    World.of_chains(seed, most: 3),
+  ]
+}
+
 // Rules lead down from one need through many layers of items, some by kits with a scarce part.
 // Each layer also has a plain rule, so all of the stock in the last one can be reached.
 pub fn World.of_layers(seed: Size, depth: Size) -> World {
