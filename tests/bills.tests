@@ -3,7 +3,7 @@
 import random
 import standin { Amount, Need, Order, Plan, Quantity, Rule, Rulebook }
 import ./judge { judge }
-import ./shorthand { needs_of, plan_for, rule, rules_of, short_of, stock_of, tied }
+import ./shorthand { needs_of, plan_for, rule, rules_of, short_of, stock_of, taken_by, tied }
 import ./worlds { World }
 
 // Says what's short, and what's left.
@@ -49,6 +49,28 @@ test "a bill with rows of spare parts is covered by stock that's just enough" {
   expect outcome(plan_for(rules, needs_of("2 top"), stock)) == "short 1 top"
   orders = [Order(1, needs_of("top"))]
   expect standin.plan_orders(Rulebook(rules), orders, [], stock_of(stock)).outcomes[0].unbuilt == 0
+}
+
+test "two bills share their parts in the list's order" {
+  rules = rules_of("bike > frame, 2 wheel; trike > frame, 3 wheel; wheel > rim, 32 spoke")
+  stock = "5 frame, 3 wheel, 9 rim, 200 spoke"
+  plan = plan_for(rules, needs_of("3 bike, 2 trike"), stock)
+  expect taken_by(plan, 0) == "3 frame, 3 wheel, 3 rim, 96 spoke"
+  expect taken_by(plan, 1) == "1 frame, 3 rim, 96 spoke"
+  expect outcome(plan) == "short 1 trike; 1 frame left; 3 rim left; 8 spoke left"
+  expect outcome(plan_for(rules, needs_of("2 trike, 3 bike"), stock))
+    == "short 2 bike; 2 frame left; 4 rim left; 40 spoke left"
+}
+
+test "a tie that ranks below a bill has its turn, and leaves the bill whole if it fails" {
+  rules = starving + [tied("top > new"), tied("d > y")].map(one => Rule { ..one, rank: 1 })
+  made = plan_for(rules, needs_of("50 top, d"), "400 c, 50 x, d, y, 50 new")
+  expect taken_by(made, 0) == "50 new" and taken_by(made, 1) == "1 y"
+  expect outcome(made) == "400 c left; 50 x left; 1 d left"
+
+  failed = plan_for(rules, needs_of("50 top, d"), "400 c, 50 x, d, y, 49 new")
+  expect taken_by(failed, 0) == "400 c, 50 x" and taken_by(failed, 1) == "1 d"
+  expect outcome(failed) == "short 25 top; 1 y left; 49 new left"
 }
 
 // The rest judge random bills by a slow model, which assembles one unit at a time.

@@ -215,6 +215,21 @@ test "where needs compete, unbuilt units may show no shortage" {
     == ["1 unbuilt", "1 of (1 z)"]
 }
 
+test "a unit that's short beside enough stock may show no shortage, though nothing competes" {
+  // One a is covered from one z, but not from two.
+  rules = rules_of("a > 2 b; b > 2 z; b > c; 2 c > z")
+  expect described(produce(rules, [order(1, "a"), order(1, "z")], "2 z"))
+    == ["1 unbuilt", "1 of (1 z)"]
+}
+
+test "a chain whose middle would pass the largest Int gives a lot for each unit" {
+  many = 4_611_686_018_427_387_904
+  production = produce(rules_of("a > {many} b; {many} b > z"), [order(3, "a")], "3 z")
+  lot = "1 of (1 z for {many} b [b>z] for 1 a [a>b])"
+  expect described(production) == ["{lot}; {lot}; {lot}"]
+  expect left(production) == ""
+}
+
 test "a tie that only a single unit would make gives a lot for each unit" {
   // One a holds the s when b has its turn. More than one a make their tie first, which frees it.
   ties = [tied("a > x", "t"), tied("g > x", "t"), tied("b > x", "u"), tied("h > x", "u")]
@@ -227,6 +242,19 @@ test "a limit is for one unit, in a lot and on paper" {
   production = produce([rule("a > x")], [Order(10, [Need("a", 4, limit: 2)])], "14 a, 99 x")
   expect described(production) == ["7 of (14 a, 14 x for 14 a [a>x]); 3 unbuilt; short 6 a"]
   expect left(production) == "85 x"
+}
+
+test "where needs have limits, buying an order's shortages may not complete it" {
+  orders = [Order(10, List.filled(2, Need("a", 4, limit: 2)))]
+  first = produce([rule("a > x")], orders, "40 a, 99 x")
+  expect described(first)
+    == ["6 of (24 a, 16 a, 8 x for 8 a [a>x]); 4 unbuilt; short 8 a; short 8 a"]
+  expect left(first) == "91 x"
+
+  restocked = produce([rule("a > x")], orders, "56 a, 99 x")
+  expect described(restocked)
+    == ["9 of (36 a, 20 a, 16 x for 16 a [a>x]); 1 unbuilt; short 2 a; short 2 a"]
+  expect left(restocked) == "83 x"
 }
 
 test "no limit is too large for an order" {

@@ -1,7 +1,9 @@
 // A need takes its shortest chains first.
 
 import standin { Rule }
-import ./shorthand { pair, revised, rule, rules_of }
+import ./shorthand {
+  in_stock, needs_of, pair, plan_for, revised, rule, rules_of, summary, taken_by,
+}
 
 fn ranked(text: Str, rank: Int) -> Rule { Rule { ..rule(text), rank } }
 
@@ -56,4 +58,16 @@ test "a short chain that isn't allowed counts for nothing" {
     + [Rule { ..rule("b > z"), chaining: :final }, Rule { ..rule("c > z"), unless: ["hot"] }]
   expect revised(rules, "a", "z", ["hot"]) == "1 z for 1 e [e>z] for 1 d [d>e] for 1 a [a>d]"
   expect revised(rules, "a", "z") == "1 z for 1 c [c>z] for 1 a [a>c]"
+}
+
+// README.md gives this as a limit.
+test "a shorter chain keeps its stock, even where a longer one would have made it go further" {
+  rules = rules_of("a > 2 b; b > 2 z; b > c; 2 c > z")
+  stock = each("1 z", "3 z")
+  covered = plan_for(rules, needs_of("a"), stock)
+  expect covered.shortages.is_empty() and taken_by(covered, 0) == stock
+  expect in_stock(covered.leftover) == ""
+
+  short = plan_for(rules, needs_of("a"), "2 z")
+  expect summary(short) == "short 1 a" and in_stock(short.leftover) == "2 z"
 }

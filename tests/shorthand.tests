@@ -49,6 +49,16 @@ pub fn in_stock(stock: Map<Text, Quantity>) -> Text {
   stock.filter_map((item, n) => if n > 0 { "{n} {item}" } else { none }).join(", ")
 }
 
+// Lists how much of each item a need's lines take in all.
+pub fn taken_by(plan: Plan, need: Size) -> Text {
+  var taken = Map<Text, Quantity>()
+  for line in plan.lines.filter(line => line.need == need) {
+    taken.get_or_insert(line.item, 0) += line.quantity
+  }
+
+  in_stock(taken)
+}
+
 pub fn summary(plan: Plan) -> Text {
   shortages = plan.shortages.map(shortage => "short {shortage.quantity} {shortage.item}")
   (plan.lines.map(line => "{line}") + shortages).join("; ")

@@ -1,5 +1,7 @@
 import standin { Need, Rule, Rulebook }
-import ./shorthand { needs_of, pair, plan_for, revised, rule, stock_of, summary, tied }
+import ./shorthand {
+  in_stock, needs_of, pair, plan_for, revised, rule, rules_of, stock_of, summary, taken_by, tied,
+}
 
 fn shortages(rules: [Rule], needs: Str, stock: Str) -> Text {
   plan = plan_for(rules, needs_of(needs), stock)
@@ -29,6 +31,14 @@ test "a tie is left alone if one need's context forbids it" {
   book = Rulebook([tied("a > x"), Rule { ..tied("b > y"), unless: ["wet"] }])
   needs = [Need("a", 1), Need("b", 1), Need("b", 1, ["wet"])]
   expect summary(standin.plan(book, needs, [], stock_of("2 b, x, 2 y"))) == "1 b; 1 b; short 1 a"
+}
+
+test "a tie's needs that differ only in their tags each take their own shortest chain" {
+  rules = [tied("a > p"), tied("b > y"), rule("p > m"), Rule { ..rule("m > s"), unless: ["hot"] }]
+    + rules_of("p > q; q > r; r > t")
+  plan = plan_for(rules, [Need("a", 1, ["hot"]), Need("a", 1), Need("b", 1)], "2 s, 2 t, y")
+  expect List.filled_by(3, need => taken_by(plan, need)) == ["1 t", "1 s", "1 y"]
+  expect plan.shortages.is_empty() and in_stock(plan.leftover) == "1 s, 1 t"
 }
 
 test "a tie takes its turn by rank, and the next rule is tried if it fails" {
