@@ -12,7 +12,7 @@ import ./core/planner
 import ./core/rule
 import ./core/rulebook
 import ./core/shares { gives_shares }
-import ./core/supply { Shelf }
+import ./core/shelf { Shelf }
 import ./core/ties { keeps_ties }
 import ./core/workshop
 

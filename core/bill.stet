@@ -5,7 +5,7 @@
 
 import ./rule { Positive, Quantity }
 import ./rulebook { LinkId, Rulebook }
-import ./supply { Shelf }
+import ./shelf { Shelf }
 
 type Bill {
   book: read Rulebook,

@@ -4,7 +4,8 @@ import ./length { Length, endless }
 import ./plan { Need }
 import ./rulebook { LinkId, Rulebook, Tie }
 import ./search { Search }
-import ./supply { Shelf, Supply, held }
+import ./shelf { Shelf }
+import ./supply { Supply, held }
 
 pub type Job {
   pub readonly book: read Rulebook,

@@ -6,7 +6,7 @@ import ./order { Lot, Order, Outcome }
 import ./plan { Line, Need, Plan, used }
 import ./rulebook { Rulebook }
 import ./shares { gives_shares }
-import ./supply { Shelf }
+import ./shelf { Shelf }
 import ./ties { keeps_ties }
 
 pub spec fn overflows(order: Order) -> Bool {

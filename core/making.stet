@@ -75,9 +75,10 @@ fn Search.trade_part(edit self, edit shelf: Shelf, edit part: Supply) -> Bool {
 
   traded = min(shelf.left(part.item), part.swaps.sum(swap => swap.replaced - swap.settled))
   if traded > 0 {
-    shelf.items[part.item] -= traded
-    @trim(edit shelf, edit part, part.covered() - traded)
-    part.from_stock += traded
+    // The stand-ins go first, since both together could come to more than an Int holds.
+    covered = part.covered()
+    @trim(edit shelf, edit part, covered - traded)
+    shelf.draw(edit part, covered)
   }
 
   // allow(may-not-terminate): each level is one step further down a finite tree of supplies.

@@ -5,7 +5,8 @@ import ./limits { gives_only_named, keeps_limits }
 import ./rule { Amount, Positive, Quantity }
 import ./rulebook { Link, Rulebook }
 import ./shares { unreplaced }
-import ./supply { Shelf, Supply, held }
+import ./shelf { Shelf }
+import ./supply { Supply, held }
 import ./ties { is_from, is_written_from }
 
 pub data Need {

@@ -8,7 +8,8 @@ import ./plan { Plan, used, write_up }
 import ./rule { Quantity }
 import ./rulebook { LinkId, Tie }
 import ./shares { gives_shares, is_tied, keeps_shares, share, unclaimed, writing_gives_shares }
-import ./supply { Shelf, Supply, held }
+import ./shelf { Shelf }
+import ./supply { Supply, held }
 import ./ties { is_begun, is_made, keeps_ties, writing_keeps_ties }
 
 type Planner {

@@ -3,7 +3,7 @@
 
 import ./rule { Quantity }
 import ./rulebook { LinkId, Rulebook }
-import ./supply { Shelf }
+import ./shelf { Shelf }
 
 pub type Scraps {
   pub readonly has_written_off: Bool = false,

@@ -10,8 +10,9 @@ import ./length { Length, endless, one_longer }
 import ./rule { Amount, Positive, Quantity, Rule, less_takes_less }
 import ./rulebook { LinkId, Rulebook }
 import ./scraps { Scraps }
+import ./shelf { Shelf }
 import ./spent { Spent }
-import ./supply { Shelf, Supply, Swap, empty_swap_holds_nothing, only_moved }
+import ./supply { Supply, Swap, empty_swap_holds_nothing, only_moved }
 import ./survey { Survey }
 
 pub type Search {
@@ -321,6 +322,7 @@ fn Search.trim_swap(edit self, edit shelf: Shelf, edit swap: Swap, replaced: Qua
   }
 
   claim swap.replaced == replaced
+  claim every item: Text { shelf.left(item) >= (old shelf).left(item) }
 
   rule = @book.link(swap.link).rule
   swap.gains.keep(replaced)
@@ -341,6 +343,7 @@ fn Search.trim(edit self, edit shelf: Shelf, edit supply: Supply, target: Quanti
   claim supply.is_sound(@book, @context) and only_moved(old shelf, old supply, shelf, supply)
   claim supply.continues_chain(@book) and supply.swaps.size <= (old supply).swaps.size
   claim supply.total() == target
+  claim every item: Text { shelf.left(item) >= (old shelf).left(item) }
 
   if supply.covered() <= target { return }
   @spent.note_change()
@@ -369,6 +372,7 @@ fn Search.trim_stand_ins(
   claim supply.is_sound(@book, @context) and only_moved(old shelf, old supply, shelf, supply)
   claim supply.continues_chain(@book) and supply.swaps.size <= (old supply).swaps.size
   claim supply.total() >= target
+  claim every item: Text { shelf.left(item) >= (old shelf).left(item) }
   claim length > 0
     or supply.total() == target
     or every swap in supply.swaps { swap.replaced == swap.settled }

@@ -1,8 +1,9 @@
-// What has been set aside for an item, and the stock that it was drawn from.
+// What has been set aside for an item.
 
 import ./gains { Gains }
 import ./rule { Quantity, Rule }
 import ./rulebook { LinkId, Rulebook }
+import ./shelf { Shelf }
 
 // Some of an item itself, and the swaps that stand in for more of it, best rule first.
 pub data Supply { item: Text, from_stock: Quantity = 0, swaps: List<Swap> = [] }
@@ -77,47 +78,6 @@ pub fn Supply.add_swap(edit self, take swap: Swap) {
   if swap.replaced == 0 { return }
   at = @swaps.count(other => other.link < swap.link)
   @swaps.insert(at, swap)
-}
-
-// The stock that no Supply holds. An item that isn't listed has none.
-pub data Shelf { items: Map<Text, Quantity> }
-
-pub fn Shelf.left(self, item: Str) -> Quantity { @items.get(item) else 0 }
-
-// Adds the item itself to a supply, until that covers `target` or the item runs out.
-pub fn Shelf.draw(edit self, edit supply: Supply, target: Quantity) {
-  quantity = min(target - supply.covered(), @left(supply.item))
-  if quantity <= 0 { return }
-  @items[supply.item] = @left(supply.item) - quantity
-  supply.from_stock += quantity
-}
-
-// Takes the item itself out of a supply, until that covers only `target` or has none left.
-pub fn Shelf.put_back(edit self, edit supply: Supply, target: Quantity) {
-  quantity = min(supply.covered() - target, supply.from_stock)
-  if quantity <= 0 { return }
-  @items[supply.item] = @left(supply.item) + quantity
-  supply.from_stock -= quantity
-}
-
-// Puts back all that the supplies and their stand-ins hold. The supplies then no longer count.
-pub fn Shelf.release(edit self, supplies: [Supply]) {
-  claim every item: Text { @left(item) == (old self).left(item) + held(supplies, item) }
-
-  for supply in supplies {
-    if supply.from_stock > 0 { @items[supply.item] = @left(supply.item) + supply.from_stock }
-    for swap in supply.swaps { @release(swap.parts) }
-  }
-}
-
-// Undoes `release`.
-pub fn Shelf.reclaim(edit self, supplies: [Supply]) {
-  claim every item: Text { @left(item) == (old self).left(item) - held(supplies, item) }
-
-  for supply in supplies {
-    if supply.from_stock > 0 { @items[supply.item] = @left(supply.item) - supply.from_stock }
-    for swap in supply.swaps { @reclaim(swap.parts) }
-  }
 }
 
 // How much of an item has been drawn for a supply and all of its stand-ins.

@@ -5,7 +5,8 @@ import ./length { Length, endless }
 import ./rule { Quantity }
 import ./rulebook { LinkId }
 import ./search { Search }
-import ./supply { Shelf, Supply }
+import ./shelf { Shelf }
+import ./supply { Supply }
 
 // A survey doesn't know how much will be asked for, or what else will take the same stock. So the
 // real chains may be longer than it says, or not exist, but they're never shorter.

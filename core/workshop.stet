@@ -9,7 +9,7 @@ import ./plan { Line, Plan, Shortage, used }
 import ./planner { make_plan }
 import ./rule { Positive, Quantity }
 import ./rulebook { Rulebook, Tie }
-import ./supply { Shelf }
+import ./shelf { Shelf }
 
 // The plan for some of an order's units, as one plain list.
 data Draft { units: Positive, ties: Set<Tie>, lines: List<Line>, shortages: List<Shortage> }
@@ -68,7 +68,7 @@ fn fill(book: Rulebook, order: Order, context: [Text], edit shelf: Shelf) -> Out
   var lots = List<Lot>(), unbuilt = order.units
   while unbuilt > 0 {
     lot = next_lot(book, order, context, unbuilt, edit shelf) else break
-    take_lines(edit shelf, lot.lines)
+    shelf.take_lines(lot.lines)
     unbuilt -= lot.units
     lots.push(lot)
   }
@@ -91,7 +91,7 @@ fn next_lot(
   claim every item: Text { shelf.left(item) == (old shelf).left(item) }
 
   var best = draft(book, order, context, 1, allowed_ties: none, edit shelf)
-  put_back_lines(edit shelf, best.lines)
+  shelf.put_back_lines(best.lines)
   if not best.shortages.is_empty() { return none }
   ties = best.ties
 
@@ -101,7 +101,7 @@ fn next_lot(
   while fitting < most {
     spec before = shelf
     trial = draft(book, order, context, units, ties, edit shelf)
-    put_back_lines(edit shelf, trial.lines)
+    shelf.put_back_lines(trial.lines)
     if trial.shortages.is_empty() and trial.ties == ties {
       proof builds_from_same_stock(trial.lines, units, order, book, context, before, old shelf)
       best = trial
@@ -160,24 +160,4 @@ fn ties_in(lines: [Line], book: Rulebook) -> Set<Tie> {
 // Both directions of a two-way tie have the same name.
 fn names_of(ties: Set<Tie>) -> List<Text> {
   Set.of(ties.map(tie => tie.name)).keys().sorted_by(name => (name.lower_ascii(), name[..]))
-}
-
-fn take_lines(edit shelf: Shelf, lines: [Line]) {
-  claim every item: Text {
-    shelf.left(item) == (old shelf).left(item) - used(lines, item)
-  }
-
-  for line in lines {
-    shelf.items[line.item] = shelf.left(line.item) - line.quantity
-  }
-}
-
-fn put_back_lines(edit shelf: Shelf, lines: [Line]) {
-  claim every item: Text {
-    shelf.left(item) == (old shelf).left(item) + used(lines, item)
-  }
-
-  for line in lines {
-    shelf.items[line.item] = shelf.left(line.item) + line.quantity
-  }
 }

@@ -198,6 +198,14 @@ test "a bill makes the most of the stock that a tie frees after its first turn" 
   }
 }
 
+test "a part as large as an Int holds still trades for stock that a tie frees" {
+  most = Int.max_value()
+  rules = rules_of("top > {most} a; a > b") + [tied("gone > new"), tied("a > new")]
+  plan = plan_for(rules, needs_of("2 top, gone, 5 a"), "5 a, {most} b, 6 new")
+  expect taken_by(plan, 0) == "5 a, {most - 5} b"
+  expect outcome(plan) == "short 1 top; 5 b left"
+}
+
 test "a bill that doubles at every level is settled at once, if the stock is one too few" {
   levels = List.filled_by(50, i => rules_of("k{i} > l{i}, m{i}; l{i} > k{i + 1}; m{i} > k{i + 1}"))
   plan = plan_for(levels.flat_map(level => level), needs_of("9 k0"), "5 k1, {(1 << 49) - 1} k50")
