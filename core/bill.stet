@@ -3,6 +3,7 @@
 // In such a plain bill, each item comes from its own stock and then from its one rule. So it makes
 // no difference to the totals which part draws first, and they can be found without a search.
 
+import ./frontier { Frontier }
 import ./rule { Positive, Quantity }
 import ./rulebook { LinkId, Rulebook }
 import ./shelf { Shelf }
@@ -11,11 +12,8 @@ type Bill {
   book: read Rulebook,
   context: [Text],
   shelf: read Shelf,
-  // The needed item and those that it leads to, nearest first, and where each is in that list.
-  items: List<Item> = [],
-  places: Map<Text, Size> = Map(),
-  // How many of the items have had their rules looked up.
-  explored: Size = 0,
+  // The needed item and those that it leads to.
+  frontier: Frontier<Item> = Frontier(),
 }
 
 // `uses` is how many of the bill's rules have the item as a part.
@@ -34,17 +32,17 @@ pub fn most_made(
   claim if result is some(most) { most <= wanted }
 
   var bill = Bill { book, context, shelf }
-  _ = bill.place_of(book.link(first).rule.from.item)
+  _ = bill.reach(book.link(first).rule.from.item)
   if not bill.explore_next([first]) { return none }
 
   // The part that's explored doubles, so a need with stock nearby doesn't pay for a large bill.
   loop {
     order = try bill.top_down()
     if bill.can_make(wanted, order) { return wanted }
-    if bill.explored == bill.items.size { return bill.most_up_to(wanted, order) }
-    size = 2 * bill.explored
-    while bill.explored < min(size, bill.items.size) {
-      if not bill.explore_next(book.links_after(bill.items[bill.explored].name)) { return none }
+    if bill.frontier.next() is none { return bill.most_up_to(wanted, order) }
+    size = 2 * bill.frontier.explored
+    while bill.frontier.explored < size and bill.frontier.next() is some(item) {
+      if not bill.explore_next(book.links_after(item.name)) { return none }
     }
   }
 }
@@ -55,7 +53,7 @@ fn Bill.most_up_to(self, wanted: Quantity, order: [Size]) -> Quantity {
 
   var unshared = @stocks()
   for place in reverse order {
-    kits = @items[place].parts.map(part => unshared[part.place] / part.quantity)
+    kits = @frontier.items[place].parts.map(part => unshared[part.place] / part.quantity)
     unshared[place] += (kits.min() else 0)
   }
 
@@ -68,7 +66,7 @@ fn Bill.most_up_to(self, wanted: Quantity, order: [Size]) -> Quantity {
   made
 }
 
-fn Bill.stocks(self) -> List<i128> { @items.map(item => i128(item.stock)) }
+fn Bill.stocks(self) -> List<i128> { @frontier.items.map(item => i128(item.stock)) }
 
 // Passes what each item lacks on to its parts.
 fn Bill.can_make(self, units: Quantity, order: [Size]) -> Bool {
@@ -76,8 +74,8 @@ fn Bill.can_make(self, units: Quantity, order: [Size]) -> Bool {
   left[0] = -units
   for place in order {
     if left[place] >= 0 { continue }
-    if @items[place].parts.is_empty() { return false }
-    for part in @items[place].parts {
+    if @frontier.items[place].parts.is_empty() { return false }
+    for part in @frontier.items[place].parts {
       // All the stock together is far less than an i128 holds.
       left[part.place] =
         left[place].checked_mul(part.quantity)?.checked_add(left[part.place]) else return false
@@ -89,17 +87,17 @@ fn Bill.can_make(self, units: Quantity, order: [Size]) -> Bool {
 
 // Returns the places of the items, with each after all that use it, or none if the rules loop.
 fn Bill.top_down(self) -> List<Size>? {
-  var uses = @items.map(item => item.uses), order: List<Size> = [0], done = 0
+  var uses = @frontier.items.map(item => item.uses), order: List<Size> = [0], done = 0
   if uses[0] > 0 { return none }
   while order.get(done) is some(place) {
     done += 1
-    for part in @items[place].parts {
+    for part in @frontier.items[place].parts {
       uses[part.place] -= 1
       if uses[part.place] == 0 { order.push(part.place) }
     }
   }
 
-  if order.size == @items.size { order } else { none }
+  if order.size == @frontier.items.size { order } else { none }
 }
 
 // Adds the next item's rule. Returns false if its links offer a choice, or aren't plain.
@@ -113,19 +111,17 @@ fn Bill.explore_next(edit self, links: [LinkId]) -> Bool {
     }
 
     for part in rule.to {
-      place = @place_of(part.item)
-      @items[place].uses += 1
+      place = @reach(part.item)
+      @frontier.items[place].uses += 1
       parts.push(Part { place, quantity: part.quantity })
     }
   }
 
-  @items[@explored].parts = parts
-  @explored += 1
+  @frontier.items[@frontier.explored].parts = parts
+  @frontier.mark_explored()
   true
 }
 
-fn Bill.place_of(edit self, item: Str) -> Size {
-  place = @places.get_or_insert(item, @items.size)
-  if place == @items.size { @items.push(Item { name: item, stock: @shelf.left(item) }) }
-  place
+fn Bill.reach(edit self, name: Str) -> Size {
+  @frontier.reach(name, () => Item { name, stock: @shelf.left(name) })
 }

@@ -1,6 +1,7 @@
 // Measures how far each item is from stock, so that the search only enters chains that can get
 // there in time. It works breadth first and without recursion, so dead ends cost no stack.
 
+import ./frontier { Frontier }
 import ./length { Length, endless }
 import ./rule { Quantity }
 import ./rulebook { LinkId }
@@ -13,11 +14,8 @@ import ./supply { Supply }
 pub type Survey {
   // The links that were looked at.
   pub readonly links: List<LinkId> = [],
-  // The items that they lead to, nearest first, and where each is in that list.
-  items: List<Item> = [],
-  places: Map<Text, Size> = Map(),
-  // How many of the items have had their own links looked at.
-  explored: Size = 0,
+  // The surveyed item, and those that the links lead to.
+  frontier: Frontier<Item> = Frontier(),
   ways: List<Way> = [],
   // For each link with an uneven ratio, how much each of the supply's uses of it has replaced.
   // Rounding up may have left those with enough for more.
@@ -47,9 +45,9 @@ pub fn Survey.new(
 ) -> Survey {
   var survey = Survey {}
   if not search.scraps.has_written_off { survey.note_rounded(search, supply) }
-  _ = survey.place_of(supply.item, depth: 0)
+  _ = survey.frontier.reach(supply.item, () => Item { name: supply.item, depth: 0 })
   for id in first { survey.add_link(search, shelf, id) }
-  survey.explored = 1
+  survey.frontier.mark_explored()
   while survey.depth() < depth { survey.explore_next(search, shelf) }
   survey.widen(search, shelf)
   survey
@@ -63,33 +61,34 @@ fn Survey.widen(edit self, search: Search, shelf: Shelf) {
     size = @links.size
     while @depth() != endless and @links.size <= 2 * size { @explore_next(search, shelf) }
     @measure()
-    if @items[0].length <= @depth() { break }
+    if @frontier.items[0].length <= @depth() { break }
   }
 }
 
 // Every chain that's no longer than this has been looked at.
-fn Survey.depth(self) -> Length { @items.get(@explored)?.depth else endless }
+fn Survey.depth(self) -> Length { @frontier.next()?.depth else endless }
 
 // Returns the fewest steps in which a stand-in for the item could be found.
-pub fn Survey.length_from(self, item: Str) -> Length {
-  place = @places.get(item) else return 1
-  @items[place].length
-}
+pub fn Survey.length_from(self, item: Str) -> Length { @frontier.get(item)?.length else 1 }
 
 // A chain replaces a different item at each step.
 pub fn Survey.longest_chain(self) -> Length {
-  if @depth() == endless { @items.size } else { endless }
+  if @depth() == endless { @frontier.items.size } else { endless }
 }
 
 fn Survey.explore_next(edit self, search: Search, shelf: Shelf) {
-  for id in search.book.links_after(@items[@explored].name) { @add_link(search, shelf, id) }
-  @explored += 1
+  links = search.book.links_after(@frontier.items[@frontier.explored].name)
+  for id in links { @add_link(search, shelf, id) }
+  @frontier.mark_explored()
 }
 
 // Adds a link from the item that's being explored.
 fn Survey.add_link(edit self, search: Search, shelf: Shelf, id: LinkId) {
   rule = search.book.link(id).rule
-  if not search.may_use(rule) or rule.to.any(part => part.item == @items[0].name) { return }
+  if not search.may_use(rule) or rule.to.any(part => part.item == @frontier.items[0].name) {
+    return
+  }
+
   @links.push(id)
   var lacking = 0
   for part in rule.to {
@@ -100,34 +99,29 @@ fn Survey.add_link(edit self, search: Search, shelf: Shelf, id: LinkId) {
 
     // A part that's at hand can run out, so what's behind it is surveyed too.
     if rule.chaining.may_be_followed {
-      at = @place_of(part.item, @items[@explored].depth + 1)
-      if not is_at_hand { @items[at].lacked_by.push(@ways.size) }
+      depth = @depth() + 1
+      at = @frontier.reach(part.item, () => Item { name: part.item, depth })
+      if not is_at_hand { @frontier.items[at].lacked_by.push(@ways.size) }
     }
   }
 
-  @ways.push(Way { place: @explored, lacking })
-}
-
-fn Survey.place_of(edit self, item: Str, depth: Length) -> Size {
-  place = @places.get_or_insert(item, @items.size)
-  if place == @items.size { @items.push(Item { name: item, depth }) }
-  place
+  @ways.push(Way { place: @frontier.explored, lacking })
 }
 
 // Works outward from the stock, a step at a time. A kit is reached with the last of its parts.
 fn Survey.measure(edit self) {
   var lacking = @ways.map(way => way.lacking), length = 1
   var reached = @ways.filter(way => way.lacking == 0).map(way => way.place)
-  for place, edit item in @items {
+  for place, edit item in @frontier.items {
     item.length = endless
 
     // An item that hasn't been explored may be only a step from stock.
-    if place >= @explored { reached.push(place) }
+    if place >= @frontier.explored { reached.push(place) }
   }
 
   while not reached.is_empty() {
     for place in replace(edit reached, []) {
-      edit item = @items[place]
+      edit item = @frontier.items[place]
       if item.length != endless { continue }
       item.length = length
       for way in item.lacked_by {
