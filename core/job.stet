@@ -119,7 +119,7 @@ pub fn Job.draw_for(
         search.resume_from(alike)
       }
 
-      search.apply(edit shelf, edit supplies[at], member.link, quantity, length)
+      search.give_turn(edit shelf, edit supplies[at], member.link, quantity, length)
       if supplies[at].covered() == quantity { continue }
       next = search.end_round(shelf, supplies[at], [member.link], length, longest)
       if supplies[at].swaps.is_empty() and @positions[supplies[at].item].size > 1 {

@@ -40,13 +40,11 @@ pub fn Search.finish_bill(
   goal: Quantity,
 ) {
   proved require supply.is_sound(@book, @context) and @book.replaces(id, supply.item)
-  claim supply.is_sound(@book, @context) and only_moved(old shelf, old supply, shelf, supply)
-  claim every swap in supply.swaps { swap.link == id or (old supply).swaps.has(swap) }
-  claim supply.from_stock == old supply.from_stock
-  claim supply.total() <= max(goal, (old supply).total())
+  claim supply.is_sound(@book, @context)
+  claim only_extended(old shelf, old supply, shelf, supply, id, goal)
 
   var direct = Search { book: @book, context: copy @context, is_direct: true }
-  direct.apply(edit shelf, edit supply, id, goal, length: @book.links.size)
+  direct.give_turn(edit shelf, edit supply, id, goal, length: @book.links.size)
 }
 
 // Has each part take its own item in place of its stand-ins, and returns whether any did.

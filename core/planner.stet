@@ -146,7 +146,7 @@ fn Planner.substitute(edit self, job: Job, need: Size, untied: [LinkId], goal: Q
         next_tie = min(next_tie, @try_tie(job, tie, length))
       } else {
         spec earlier = self
-        search.apply(edit @shelf, edit @supplies[need], id, goal, length)
+        search.give_turn(edit @shelf, edit @supplies[need], id, goal, length)
         prove every other: Tie {
           if is_begun(other, job.book, @supplies) { is_begun(other, job.book, earlier.supplies) }
         }

@@ -1,6 +1,6 @@
 // Finds stand-ins for one need, by a depth-first search of the rules for each length of chain.
 //
-// Each step of a chain takes a call of `attempt`, `grow` and `follow`, so their frames set the
+// Each step of a chain takes a call of `extend`, `grow` and `follow`, so their frames set the
 // longest chain that fits on the stack. `grow` is inline so that they share one.
 
 part making, turns, worth
@@ -12,7 +12,7 @@ import ./rulebook { LinkId, Rulebook }
 import ./scraps { Scraps }
 import ./shelf { Shelf }
 import ./spent { Spent }
-import ./supply { Supply, Swap, empty_swap_holds_nothing, only_moved }
+import ./supply { Supply, Swap, empty_swap_holds_nothing, only_extended, only_moved, only_resized }
 import ./survey { Survey }
 
 pub type Search {
@@ -48,7 +48,7 @@ pub fn Search.new(book: Rulebook, take context: List<Text>) -> Search { Search {
 
 // Adds stand-ins to a supply by one link, until it covers `target` or the chains of this length run
 // out. The first round is for a length of 1, and `end_round` gives each later one.
-pub fn Search.apply(
+pub fn Search.give_turn(
   edit self,
   edit shelf: Shelf,
   edit supply: Supply,
@@ -58,16 +58,14 @@ pub fn Search.apply(
 ) {
   proved require supply.is_sound(@book, @context) and @book.replaces(id, supply.item)
   claim @has_same_rules(old self)
-  claim supply.is_sound(@book, @context) and only_moved(old shelf, old supply, shelf, supply)
-  claim every swap in supply.swaps { swap.link == id or (old supply).swaps.has(swap) }
-  claim supply.from_stock == old supply.from_stock
-  claim supply.total() <= max(target, (old supply).total())
+  claim supply.is_sound(@book, @context)
+  claim only_extended(old shelf, old supply, shelf, supply, id, target)
 
   if length < @round { return }
   var turn = @turns.get(id) else length
   if turn <= length {
     before = supply.covered()
-    turn = @try_link(edit shelf, edit supply, id, target, length)
+    turn = @take_most(edit shelf, edit supply, id, target, length)
     if supply.covered() == before and turn > length + 1 { @turns[id] = turn }
   }
 
@@ -75,7 +73,7 @@ pub fn Search.apply(
 }
 
 // Takes as much as a link gives in `length` steps, and returns when it might give more.
-fn Search.try_link(
+fn Search.take_most(
   edit self,
   edit shelf: Shelf,
   edit supply: Supply,
@@ -85,60 +83,33 @@ fn Search.try_link(
 ) -> Length {
   proved require supply.is_sound(@book, @context) and @book.replaces(id, supply.item)
   claim @has_same_rules(old self)
-  claim supply.is_sound(@book, @context) and only_moved(old shelf, old supply, shelf, supply)
-  claim every swap in supply.swaps { swap.link == id or (old supply).swaps.has(swap) }
-  claim supply.from_stock == old supply.from_stock
-  claim supply.total() <= max(target, (old supply).total())
+  claim supply.is_sound(@book, @context)
+  claim only_extended(old shelf, old supply, shelf, supply, id, target)
 
   // Only a swap from an earlier pass can be this long already.
   @is_trading = supply.swap_by(id) is some(swap) and swap.gains.longest() >= length
-  var next: Length = @attempt(edit shelf, edit supply, id, target, length)
+  var next: Length = @extend(edit shelf, edit supply, id, target, length)
   if not @has_restocked { return next }
 
   // If a kit's parts share a stand-in, the first part may have taken all of it and starved the
   // rest, where asking for less would have worked. So see whether one more fits, and then bisect.
-  var step = target - supply.covered()
-  if @retry(edit shelf, edit supply, id, min(step, 1), length, edit next) {
-    while step > 1 {
-      step = step.ceil_div(2)
-      _ = @retry(
-        edit shelf,
-        edit supply,
-        id,
-        min(step, target - supply.covered()),
-        length,
-        edit next,
-      )
-    }
+  start = supply.covered()
+  var step = target - start, more = min(step, 1)
+  loop {
+    invariant only_extended(old shelf, old supply, shelf, supply, id, target)
+    invariant supply.total() + more <= max(target, (old supply).total())
+
+    before = supply.covered()
+    @forget_spent()
+    next = min(next, @extend(edit shelf, edit supply, id, before + more, length))
+    if supply.covered() != before { @spent.note_gain() }
+    if supply.covered() == start or step <= 1 { break }
+    step = step.ceil_div(2)
+    more = min(step, target - supply.covered())
   }
 
   @forget_spent()
   next
-}
-
-// Searches afresh for a stand-in for this much more, and returns whether any was found.
-fn Search.retry(
-  edit self,
-  edit shelf: Shelf,
-  edit supply: Supply,
-  id: LinkId,
-  more: Quantity,
-  length: Length,
-  edit next: Length,
-) -> Bool {
-  proved require supply.is_sound(@book, @context) and @book.replaces(id, supply.item)
-  claim @has_same_rules(old self)
-  claim supply.is_sound(@book, @context) and only_moved(old shelf, old supply, shelf, supply)
-  claim every swap in supply.swaps { swap.link == id or (old supply).swaps.has(swap) }
-  claim supply.from_stock == old supply.from_stock
-  claim supply.total() <= (old supply).total() + more
-
-  before = supply.covered()
-  @forget_spent()
-  next = min(next, @attempt(edit shelf, edit supply, id, before + more, length))
-  if supply.covered() == before { return false }
-  @spent.note_gain()
-  true
 }
 
 fn Search.forget_spent(edit self) {
@@ -148,7 +119,7 @@ fn Search.forget_spent(edit self) {
 
 // Asks a link for all that's missing at once, and keeps as much as it gives in `length` steps.
 // If that isn't enough, the result is the next length at which it might give more.
-fn Search.attempt(
+fn Search.extend(
   edit self,
   edit shelf: Shelf,
   edit supply: Supply,
@@ -158,10 +129,8 @@ fn Search.attempt(
 ) -> Length {
   proved require supply.is_sound(@book, @context) and @book.replaces(id, supply.item)
   claim @has_same_rules(old self)
-  claim supply.is_sound(@book, @context) and only_moved(old shelf, old supply, shelf, supply)
-  claim every swap in supply.swaps { swap.link == id or (old supply).swaps.has(swap) }
-  claim supply.from_stock == old supply.from_stock
-  claim supply.total() <= max(target, (old supply).total())
+  claim supply.is_sound(@book, @context)
+  claim only_extended(old shelf, old supply, shelf, supply, id, target)
 
   missing = target - supply.covered()
   if missing <= 0 { return endless }
@@ -193,14 +162,8 @@ inline fn Search.grow(
 ) -> Length {
   proved require swap.is_sound(@book, @context)
   claim @has_same_rules(old self)
-  claim swap.is_sound(@book, @context)
-    and swap.is_exact(@book)
-    and swap.link == old swap.link
-    and swap.settled == old swap.settled
-  claim every item: Text {
-    shelf.left(item) + swap.holds(item) == (old shelf).left(item) + (old swap).holds(item)
-  }
-
+  claim swap.is_sound(@book, @context) and swap.is_exact(@book)
+  claim only_resized(old shelf, old swap, shelf, swap)
   claim swap.replaced <= wanted
 
   rule = @book.link(swap.link).rule
@@ -209,27 +172,16 @@ inline fn Search.grow(
 
   // Every part is drawn first, so that one part's stand-in can't take another part's stock.
   for at, part in rule.to {
-    invariant @has_same_rules(old self)
-      and swap.is_sound(@book, @context)
-      and swap.link == old swap.link
-      and swap.settled == old swap.settled
-    invariant every item: Text {
-      shelf.left(item) + swap.holds(item) == (old shelf).left(item) + (old swap).holds(item)
-    }
+    invariant @has_same_rules(old self) and swap.is_sound(@book, @context)
+    invariant only_resized(old shelf, old swap, shelf, swap)
 
     shelf.draw(edit swap.parts[at], Int(rule.takes(part, goal)))
     if swap.parts[at].from_stock > 0 { @scraps.note_left(part.item, shelf.left(part.item)) }
   }
 
   for at, part in rule.to {
-    invariant @has_same_rules(old self)
-      and swap.is_sound(@book, @context)
-      and swap.link == old swap.link
-      and swap.settled == old swap.settled
-    invariant every item: Text {
-      shelf.left(item) + swap.holds(item) == (old shelf).left(item) + (old swap).holds(item)
-    }
-
+    invariant @has_same_rules(old self) and swap.is_sound(@book, @context)
+    invariant only_resized(old shelf, old swap, shelf, swap)
     invariant every done in 0..at { rule.due(rule.to[done], goal) <= swap.parts[done].total() }
 
     spec asked = goal
@@ -299,7 +251,7 @@ fn Search.follow(
     steps = if @is_direct { longest } else { length }
     for at, id in links {
       if turns[at] == length {
-        turns[at] = @attempt(edit shelf, edit supply, id, target, steps)
+        turns[at] = @extend(edit shelf, edit supply, id, target, steps)
       }
     }
   }
@@ -313,14 +265,8 @@ fn Search.trim_swap(edit self, edit shelf: Shelf, edit swap: Swap, replaced: Qua
   }
 
   claim @has_same_rules(old self)
-  claim swap.is_sound(@book, @context)
-    and swap.is_exact(@book)
-    and swap.link == old swap.link
-    and swap.settled == old swap.settled
-  claim every item: Text {
-    shelf.left(item) + swap.holds(item) == (old shelf).left(item) + (old swap).holds(item)
-  }
-
+  claim swap.is_sound(@book, @context) and swap.is_exact(@book)
+  claim only_resized(old shelf, old swap, shelf, swap)
   claim swap.replaced == replaced
   claim every item: Text { shelf.left(item) >= (old shelf).left(item) }
 

@@ -46,7 +46,8 @@ pub fn Supply.stand_ins(self) -> Shelf {
 // Makes the supply keep all the stand-ins that it has, whatever is added to it later.
 pub fn Supply.settle(edit self, book: ProofOnly<Rulebook>, context: ProofOnly<[Text]>) {
   proved require @is_sound(book, context)
-  claim @is_sound(book, context) and @is_settled_from(old self)
+  claim @is_sound(book, context) and @has_same_contents(old self)
+  claim every swap in @swaps { swap.settled == swap.replaced }
 
   for at in 0..@swaps.size {
     // allow(may-not-terminate): each level is one step further down a finite tree of supplies.
@@ -57,7 +58,7 @@ pub fn Supply.settle(edit self, book: ProofOnly<Rulebook>, context: ProofOnly<[T
 fn Swap.settle(edit self, book: ProofOnly<Rulebook>, context: ProofOnly<[Text]>) {
   proved require @is_sound(book, context) and @is_exact(book)
   claim @is_sound(book, context) and @is_exact(book)
-  claim @link == old @link and @replaced == old @replaced
+  claim @link == old @link and @replaced == old @replaced and @settled == @replaced
   claim every item: Text { @holds(item) == (old self).holds(item) }
 
   @settled = @replaced
@@ -92,7 +93,7 @@ pub spec fn Supply.total(self) -> Int { @from_stock + @swaps.sum(swap => swap.re
 pub spec fn Supply.settled(self) -> Int { @swaps.sum(swap => swap.settled) }
 
 // The supply holds and covers the same as before, by the same links.
-pub spec fn Supply.is_settled_from(self, before: Supply) -> Bool {
+pub spec fn Supply.has_same_contents(self, before: Supply) -> Bool {
   @item == before.item
     and @has_same_cover(before)
     and every item: Text { @holds(item) == before.holds(item) }
@@ -154,6 +155,28 @@ pub spec fn only_moved(old_shelf: Shelf, old_supply: Supply, shelf: Shelf, suppl
   supply.item == old_supply.item and supply.settled() == old_supply.settled() and every item: Text {
     shelf.left(item) + supply.holds(item) == old_shelf.left(item) + old_supply.holds(item)
   }
+}
+
+// The same for one swap, which is still a use of the same link.
+pub spec fn only_resized(old_shelf: Shelf, old_swap: Swap, shelf: Shelf, swap: Swap) -> Bool {
+  swap.link == old_swap.link and swap.settled == old_swap.settled and every item: Text {
+    shelf.left(item) + swap.holds(item) == old_shelf.left(item) + old_swap.holds(item)
+  }
+}
+
+// Stock has only moved, any new stand-ins are by this link, and they don't go beyond `target`.
+pub spec fn only_extended(
+  old_shelf: Shelf,
+  old_supply: Supply,
+  shelf: Shelf,
+  supply: Supply,
+  link: Int,
+  target: Int,
+) -> Bool {
+  only_moved(old_shelf, old_supply, shelf, supply)
+    and supply.from_stock == old_supply.from_stock
+    and supply.total() <= max(target, old_supply.total())
+    and every swap in supply.swaps { swap.link == link or old_supply.swaps.has(swap) }
 }
 
 pub spec fn held(supplies: [Supply], item: Str) -> Int {

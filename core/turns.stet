@@ -3,6 +3,8 @@
 
 part of search
 
+import hint
+
 // Ends the round for chains of this length, which tried these links and left the supply short.
 // Returns the length of the next one, and prepares for it unless that's more than `longest`.
 pub fn Search.end_round(
@@ -114,6 +116,8 @@ fn Search.is_survey_stale(self, since_failures: Size) -> Bool {
 fn Search.add_survey(edit self, shelf: Shelf, supply: Supply, links: [LinkId], depth: Length) {
   claim @has_same_rules(old self)
 
+  // Inlined into `follow`, a survey would take up stack at every step of a chain.
+  hint.no_inline()
   survey = Survey(self, shelf, supply, links, depth)
   if edit @asked is some(asked) { asked.extend(survey.links) }
   @surveys.push(survey)
