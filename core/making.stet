@@ -75,7 +75,7 @@ fn Search.trade_part(edit self, edit shelf: Shelf, edit part: Supply) -> Bool {
   if traded > 0 {
     // The stand-ins go first, since both together could come to more than an Int holds.
     covered = part.covered()
-    @trim(edit shelf, edit part, covered - traded)
+    _ = trim(@book, proof_only(@context[..]), edit shelf, edit part, covered - traded)
     shelf.draw(edit part, covered)
   }
 

@@ -14,6 +14,7 @@ import ./shelf { Shelf }
 import ./spent { Spent }
 import ./supply { Supply, Swap, empty_swap_holds_nothing, only_extended, only_moved, only_resized }
 import ./survey { Survey }
+import ./trimming { trim, trim_swap }
 
 pub type Search {
   pub readonly book: read Rulebook,
@@ -31,13 +32,9 @@ pub type Search {
   // The items that the current chain is replacing, which it may not come back to.
   path: Set<Text> = Set(),
   spent: Spent = Spent(),
-  // Whether this round has skipped a link that might have worked.
-  has_barred: Bool = false,
   pub readonly scraps: Scraps = Scraps(),
   // Whether swaps are tried again even if they can't grow, since they may find better stand-ins.
   is_trading: Bool = false,
-  // Whether stock has been given back, so that asking for less might work.
-  has_restocked: Bool = false,
   // Whether each link is given all the steps that are left at once, and not the fewest first.
   is_direct: Bool = false,
   // The links whose parts have been looked for in stock. They're only noted if this is set.
@@ -89,7 +86,7 @@ fn Search.take_most(
   // Only a swap from an earlier pass can be this long already.
   @is_trading = supply.swap_by(id) is some(swap) and swap.gains.longest() >= length
   var next: Length = @extend(edit shelf, edit supply, id, target, length)
-  if not @has_restocked { return next }
+  if not @spent.has_restocked { return next }
 
   // If a kit's parts share a stand-in, the first part may have taken all of it and starved the
   // rest, where asking for less would have worked. So see whether one more fits, and then bisect.
@@ -100,7 +97,7 @@ fn Search.take_most(
     invariant supply.total() + more <= max(target, (old supply).total())
 
     before = supply.covered()
-    @forget_spent()
+    @spent.forget(@surveyed())
     next = min(next, @extend(edit shelf, edit supply, id, before + more, length))
     if supply.covered() != before { @spent.note_gain() }
     if supply.covered() == start or step <= 1 { break }
@@ -108,13 +105,8 @@ fn Search.take_most(
     more = min(step, target - supply.covered())
   }
 
-  @forget_spent()
-  next
-}
-
-fn Search.forget_spent(edit self) {
   @spent.forget(@surveyed())
-  @has_restocked = false
+  next
 }
 
 // Asks a link for all that's missing at once, and keeps as much as it gives in `length` steps.
@@ -211,7 +203,7 @@ inline fn Search.grow(
   }
 
   // The scarcest part decides how much is replaced.
-  @trim_swap(edit shelf, edit swap, goal)
+  @spent.note_trim(trim_swap(@book, proof_only(@context[..]), edit shelf, edit swap, goal))
   next
 }
 
@@ -254,99 +246,6 @@ fn Search.follow(
         turns[at] = @extend(edit shelf, edit supply, id, target, steps)
       }
     }
-  }
-}
-
-// Makes a swap replace just this much, and gives back whatever its parts hold beyond that.
-fn Search.trim_swap(edit self, edit shelf: Shelf, edit swap: Swap, replaced: Quantity) {
-  proved require swap.is_sound(@book, @context)
-  proved require every at, part in @book.links[swap.link].rule.to {
-    @book.links[swap.link].rule.due(part, replaced) <= swap.parts[at].total()
-  }
-
-  claim @has_same_rules(old self)
-  claim swap.is_sound(@book, @context) and swap.is_exact(@book)
-  claim only_resized(old shelf, old swap, shelf, swap)
-  claim swap.replaced == replaced
-  claim every item: Text { shelf.left(item) >= (old shelf).left(item) }
-
-  rule = @book.link(swap.link).rule
-  swap.gains.keep(replaced)
-  swap.replaced = replaced
-  for at, part in rule.to {
-    proof less_takes_less(rule, part, swap.settled, replaced)
-
-    // allow(may-not-terminate): each level is one step further down a finite tree of supplies.
-    @trim(edit shelf, edit swap.parts[at], Int(rule.takes(part, replaced)))
-  }
-}
-
-// Gives back what a supply covers beyond `target`, starting with what's least preferred.
-fn Search.trim(edit self, edit shelf: Shelf, edit supply: Supply, target: Quantity) {
-  proved require supply.continues_chain(@book) and supply.settled() <= target <= supply.total()
-  proved require supply.is_sound(@book, @context)
-  claim @has_same_rules(old self)
-  claim supply.is_sound(@book, @context) and only_moved(old shelf, old supply, shelf, supply)
-  claim supply.continues_chain(@book) and supply.swaps.size <= (old supply).swaps.size
-  claim supply.total() == target
-  claim every item: Text { shelf.left(item) >= (old shelf).left(item) }
-
-  if supply.covered() <= target { return }
-  @spent.note_change()
-  var length = endless
-  while length > 0 and supply.covered() > target {
-    length = supply.swaps.map(swap => swap.gains.longest(below: length)).max() else 0
-    @trim_stand_ins(edit shelf, edit supply, target, length)
-  }
-
-  if supply.covered() > target { @has_restocked = true }
-  shelf.put_back(edit supply, target)
-}
-
-// Gives back the excess of the stand-ins whose chains are at least this long, worst rank first.
-// What's settled is kept.
-fn Search.trim_stand_ins(
-  edit self,
-  edit shelf: Shelf,
-  edit supply: Supply,
-  target: Quantity,
-  length: Length,
-) {
-  proved require supply.continues_chain(@book) and supply.settled() <= target <= supply.total()
-  proved require supply.is_sound(@book, @context)
-  claim @has_same_rules(old self)
-  claim supply.is_sound(@book, @context) and only_moved(old shelf, old supply, shelf, supply)
-  claim supply.continues_chain(@book) and supply.swaps.size <= (old supply).swaps.size
-  claim supply.total() >= target
-  claim every item: Text { shelf.left(item) >= (old shelf).left(item) }
-  claim length > 0
-    or supply.total() == target
-    or every swap in supply.swaps { swap.replaced == swap.settled }
-
-  var excess = supply.covered() - target
-  for at in reverse 0..supply.swaps.size {
-    invariant at <= supply.swaps.size <= (old supply).swaps.size
-      and excess == supply.total() - target
-      and excess >= 0
-    invariant length > 0
-      or excess == 0
-      or every done in supply.swaps[at..] { done.replaced == done.settled }
-
-    edit swap = supply.swaps[at]
-    kept = max(swap.settled, swap.gains.shorter_than(length))
-    cut: Quantity = min(excess, swap.replaced - kept)
-    if cut == 0 { continue }
-    spec rule = @book.links[swap.link].rule
-    prove every part in rule.to {
-      rule.due(part, swap.replaced - cut) <= rule.due(part, swap.replaced)
-    } by {
-      less_takes_less(rule, part, swap.replaced - cut, swap.replaced)
-    }
-
-    @trim_swap(edit shelf, edit swap, swap.replaced - cut)
-    excess -= cut
-    proof empty_swap_holds_nothing(swap, @book, @context)
-    if swap.replaced == 0 { _ = supply.swaps.remove(at) }
   }
 }
 

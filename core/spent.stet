@@ -4,6 +4,7 @@
 import ./length { Length }
 import ./rule { Quantity }
 import ./rulebook { LinkId }
+import ./trimming { Trimmed }
 
 // A link that ran out may work later, but trying it every time can take exponential time. So the
 // search allows one repeated failure for each link that has run out, and this many more, which is
@@ -15,6 +16,7 @@ const spare_repeats = 200
 // as it has surveyed. After that, all its searches share the limit on repeats.
 const spare_forgotten = 5_000
 
+// It lasts for one round of a search. `forget` clears all but the last two fields.
 pub type Spent {
   // Counts the events that could let a spent link work. Any of them puts every link in doubt.
   pub readonly changes: Size = 0,
@@ -23,6 +25,10 @@ pub type Spent {
   links: Map<LinkId, Failure> = Map(),
   // How many times a link has run out again after a change.
   repeats: Size = 0,
+  // Whether stock has been given back, so that asking for less might work.
+  pub readonly has_restocked: Bool = false,
+  // Whether a link that might have worked has been skipped.
+  pub readonly has_barred: Bool = false,
   // How many links have been forgotten since a fresh search last found something.
   forgotten: Size = 0,
 }
@@ -45,9 +51,11 @@ pub fn Spent.turn_of(self, id: LinkId, replaced: Quantity) -> Length {
   if applies { failure.length + 1 } else { 1 }
 }
 
-// Whether the link has to be skipped, even though it might work.
-pub fn Spent.is_barred(self, id: LinkId) -> Bool {
-  @repeats >= spare_repeats + @links.size and @links.has(id)
+// Returns whether the link has to be skipped even though it might work, and notes it if so.
+pub fn Spent.bars(edit self, id: LinkId) -> Bool {
+  is_barred = @repeats >= spare_repeats + @links.size and @links.has(id)
+  if is_barred { @has_barred = true }
+  is_barred
 }
 
 // A change during the attempt counts too, since a link that gave stock back may work if it's asked
@@ -58,12 +66,19 @@ pub fn Spent.add(edit self, id: LinkId, began: Size, length: Length, replaced: Q
   @links[id] = Failure { began, length, replaced }
 }
 
-pub fn Spent.note_change(edit self) { @changes += 1 }
+pub fn Spent.note_trim(edit self, trimmed: Trimmed) {
+  if trimmed is not :nothing { @changes += 1 }
+  if trimmed is :stock { @has_restocked = true }
+}
 
 pub fn Spent.note_gain(edit self) { @forgotten = 0 }
 
 // Prepares for a fresh search, in a round whose survey has this many links.
 pub fn Spent.forget(edit self, surveyed: Size) {
-  if @forgotten > spare_forgotten + 2 * surveyed { return @note_change() }
-  self = Spent { forgotten: @forgotten + @links.size }
+  if @forgotten > spare_forgotten + 2 * surveyed {
+    @changes += 1
+    @has_restocked = false
+  } else {
+    self = Spent { has_barred: @has_barred, forgotten: @forgotten + @links.size }
+  }
 }

@@ -27,7 +27,7 @@ pub fn Search.end_round(
     if length >= survey.longest_chain() { @round = endless }
 
     // The links that were barred may be the way to plentiful stock, so they need another round.
-    if replace(edit @has_barred, false) {
+    if @spent.has_barred {
       @turns = Map()
       if @scraps.write_off(@book, survey.links, shelf) { @round = length + 1 }
     }
@@ -72,11 +72,7 @@ fn Search.turn_of(edit self, shelf: Shelf, supply: Supply, id: LinkId, length: L
   var turn = @fewest_steps(shelf, rule, replaced)
   if @is_trading and held is some(swap) { turn = min(turn, swap.gains.longest()) }
   turn = max(turn, @spent.turn_of(id, replaced))
-  if 1 < length and turn <= length and @spent.is_barred(id) {
-    @has_barred = true
-    return endless
-  }
-
+  if 1 < length and turn <= length and @spent.bars(id) { return endless }
   turn
 }
 
