@@ -111,8 +111,8 @@ pub fn Job.draw_for(
       edit search = searches[at]
       kind = (member.link, @needs[member.need].context[..])
       if supplies[at].swaps.is_empty() and fruitless.get(kind) is some(alike) {
-        if length < alike.round {
-          soonest = min(soonest, alike.round)
+        if length < alike.length {
+          soonest = min(soonest, alike.length)
           continue
         }
 

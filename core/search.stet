@@ -3,15 +3,16 @@
 // Each step of a chain takes a call of `extend`, `grow` and `follow`, so their frames set the
 // longest chain that fits on the stack. `grow` is inline so that they share one.
 
-part making, turns, worth
+part making, turns
 
+import hint
+import ./appraisal { Appraisal }
 import ./bill { most_made }
 import ./length { Length, endless, one_longer }
-import ./rule { Amount, Positive, Quantity, Rule, less_takes_less }
+import ./round { Round }
+import ./rule { Positive, Quantity, Rule, less_takes_less }
 import ./rulebook { LinkId, Rulebook }
-import ./scraps { Scraps }
 import ./shelf { Shelf }
-import ./spent { Spent }
 import ./supply { Supply, Swap, empty_swap_holds_nothing, only_extended, only_moved, only_resized }
 import ./survey { Survey }
 import ./trimming { trim, trim_swap }
@@ -20,19 +21,15 @@ pub type Search {
   pub readonly book: read Rulebook,
   pub readonly context: List<Text>,
   // The length of the chains that this round is for, and the least one that it has put off.
-  pub readonly round: Length = 1,
-  next_round: Length = endless,
+  pub readonly length: Length = 1,
+  put_off_until: Length = endless,
   // The need's own links that gave nothing, and may sit out the rounds before this length.
-  turns: Map<LinkId, Length> = Map(),
+  resting: Map<LinkId, Length> = Map(),
   // A round of this length or more ends by weighing the stock.
   next_appraisal: Length = 1,
-  // The round's survey, and then any that parts of the current chain have made. The first round
-  // only looks at the shelf, so it has none.
-  surveys: List<Survey> = [],
   // The items that the current chain is replacing, which it may not come back to.
   path: Set<Text> = Set(),
-  spent: Spent = Spent(),
-  pub readonly scraps: Scraps = Scraps(),
+  pub readonly round: Round = Round {},
   // Whether swaps are tried again even if they can't grow, since they may find better stand-ins.
   is_trading: Bool = false,
   // Whether each link is given all the steps that are left at once, and not the fewest first.
@@ -58,15 +55,15 @@ pub fn Search.give_turn(
   claim supply.is_sound(@book, @context)
   claim only_extended(old shelf, old supply, shelf, supply, id, target)
 
-  if length < @round { return }
-  var turn = @turns.get(id) else length
+  if length < @length { return }
+  var turn = @resting.get(id) else length
   if turn <= length {
     before = supply.covered()
     turn = @take_most(edit shelf, edit supply, id, target, length)
-    if supply.covered() == before and turn > length + 1 { @turns[id] = turn }
+    if supply.covered() == before and turn > length + 1 { @resting[id] = turn }
   }
 
-  @next_round = min(@next_round, turn)
+  @put_off_until = min(@put_off_until, turn)
 }
 
 // Takes as much as a link gives in `length` steps, and returns when it might give more.
@@ -86,7 +83,7 @@ fn Search.take_most(
   // Only a swap from an earlier pass can be this long already.
   @is_trading = supply.swap_by(id) is some(swap) and swap.gains.longest() >= length
   var next: Length = @extend(edit shelf, edit supply, id, target, length)
-  if not @spent.has_restocked { return next }
+  if not @round.spent.has_restocked { return next }
 
   // If a kit's parts share a stand-in, the first part may have taken all of it and starved the
   // rest, where asking for less would have worked. So see whether one more fits, and then bisect.
@@ -97,15 +94,15 @@ fn Search.take_most(
     invariant supply.total() + more <= max(target, (old supply).total())
 
     before = supply.covered()
-    @spent.forget(@surveyed())
+    @round.spent.forget(@round.surveyed())
     next = min(next, @extend(edit shelf, edit supply, id, before + more, length))
-    if supply.covered() != before { @spent.note_gain() }
+    if supply.covered() != before { @round.spent.note_gain() }
     if supply.covered() == start or step <= 1 { break }
     step = step.ceil_div(2)
     more = min(step, target - supply.covered())
   }
 
-  @spent.forget(@surveyed())
+  @round.spent.forget(@round.surveyed())
   next
 }
 
@@ -132,13 +129,13 @@ fn Search.extend(
   // An earlier use of the link is extended, so that its parts are only rounded up once.
   var swap = supply.remove_swap(id) else Swap(id, @book.link(id).rule)
   wanted = swap.replaced + missing
-  began = @spent.changes
+  began = @round.spent.changes
   @path.add(supply.item)
 
   next = @grow(edit shelf, edit swap, wanted, length)
   _ = @path.swap_remove(supply.item)
   swap.gains.add(length, missing - (wanted - swap.replaced))
-  if swap.replaced < wanted { @spent.add(id, began, length, swap.replaced) }
+  if swap.replaced < wanted { @round.spent.add(id, began, length, swap.replaced) }
 
   proof empty_swap_holds_nothing(swap, @book, @context)
   supply.add_swap(swap)
@@ -168,7 +165,7 @@ inline fn Search.grow(
     invariant only_resized(old shelf, old swap, shelf, swap)
 
     shelf.draw(edit swap.parts[at], Int(rule.takes(part, goal)))
-    if swap.parts[at].from_stock > 0 { @scraps.note_left(part.item, shelf.left(part.item)) }
+    if swap.parts[at].from_stock > 0 { @round.scraps.note_left(part.item, shelf.left(part.item)) }
   }
 
   for at, part in rule.to {
@@ -178,7 +175,7 @@ inline fn Search.grow(
 
     spec asked = goal
     due = Int(rule.takes(part, goal))
-    failures = @spent.failures
+    failures = @round.spent.failures
     var onward = if rule.chaining.may_be_followed {
       // allow(may-not-terminate): each level has one step less to spend.
       @follow(edit shelf, edit swap.parts[at], due, length - 1)
@@ -190,7 +187,7 @@ inline fn Search.grow(
     if swap.parts[at].covered() < due {
       // A part that needs several more, and has cost enough already, waits until they may be there.
       more = Int(rule.takes(part, goal + 1)) - swap.parts[at].covered()
-      if more > 1 and onward != endless and not @is_trading and @is_survey_stale(failures) {
+      if more > 1 and onward != endless and not @is_trading and @round.is_survey_stale(failures) {
         onward = max(onward, @appraise(shelf, swap.parts[at], more))
       }
 
@@ -203,7 +200,7 @@ inline fn Search.grow(
   }
 
   // The scarcest part decides how much is replaced.
-  @spent.note_trim(trim_swap(@book, proof_only(@context[..]), edit shelf, edit swap, goal))
+  @round.spent.note_trim(trim_swap(@book, proof_only(@context[..]), edit shelf, edit swap, goal))
   next
 }
 
@@ -224,20 +221,20 @@ fn Search.follow(
 
   if supply.covered() >= target { return endless }
   links = @book.links_after(supply.item)
-  surveys = @surveys.size
+  outer_surveys = @round.surveys.size
   var turns = links.map(id => @turn_of(shelf, supply, id, length: 0))
-  var failures = @spent.failures
+  var failures = @round.spent.failures
   loop {
     length = turns.min() else endless
     if length > longest or supply.covered() >= target {
-      @surveys.truncate(surveys)
+      @round.surveys.truncate(outer_surveys)
       return length
     }
 
-    if @is_survey_stale(failures) {
-      @surveys.truncate(surveys)
+    if @round.is_survey_stale(failures) {
+      @round.surveys.truncate(outer_surveys)
       @add_survey(shelf, supply, links, longest)
-      failures = @spent.failures
+      failures = @round.spent.failures
     }
 
     steps = if @is_direct { longest } else { length }

@@ -44,7 +44,7 @@ pub fn Survey.new(
   depth: Length,
 ) -> Survey {
   var survey = Survey {}
-  if not search.scraps.has_written_off { survey.note_rounded(search, supply) }
+  if not search.round.scraps.has_written_off { survey.note_rounded(search, supply) }
   _ = survey.frontier.reach(supply.item, () => Item { name: supply.item, depth: 0 })
   for id in first { survey.add_link(search, shelf, id) }
   survey.frontier.mark_explored()
@@ -92,9 +92,9 @@ fn Survey.add_link(edit self, search: Search, shelf: Shelf, id: LinkId) {
   @links.push(id)
   var lacking = 0
   for part in rule.to {
-    is_at_hand = search.is_at_hand(shelf, rule, part, 0)
+    is_at_hand = search.round.is_at_hand(shelf, rule, part, 0)
       or (@rounded.get(id) is some(uses)
-        and uses.any(use => search.is_at_hand(shelf, rule, part, use)))
+        and uses.any(use => search.round.is_at_hand(shelf, rule, part, use)))
     if not is_at_hand { lacking += 1 }
 
     // A part that's at hand can run out, so what's behind it is surveyed too.

@@ -4,16 +4,27 @@
 // nothing lost to rounding. A kit's worth all goes to one of its parts, as if the rest were free.
 // So the real chains may need more steps than this says, but they never need fewer.
 
-part of search
+import ./length { Length, endless }
+import ./rule { Amount, Positive, Rule }
+import ./rulebook { LinkId, Rulebook }
+import ./search { Search }
+import ./shelf { Shelf }
+import ./supply { Supply }
+
+// An appraisal stops once it has looked at this many links for each that the latest survey did, so
+// that the two cost about the same.
+const links_per_surveyed = 4
 
 // Worths are floats, since they're products of any number of ratios. Two chains count as equal if
 // they differ by less than the first factor, and the second is far more than that can add up to.
 const noise = 1.0 + 1e-12
 const margin = 1.0 + 1e-6
 
-type Appraisal {
+pub type Appraisal {
+  // There isn't stock enough in fewer steps than this.
+  pub readonly length: Length = 1,
   // The links that were looked at.
-  links: List<LinkId> = [],
+  pub readonly links: List<LinkId> = [],
   worths: Map<Text, F64> = Map(),
   // The items whose worth has risen in this step.
   risen: Set<Text> = Set(),
@@ -21,41 +32,37 @@ type Appraisal {
   total: F64 = 0.0,
 }
 
-// Returns the fewest steps in which there might be stock enough for this much more of a supply, by
-// the links `first` or else by those that continue a chain. So that it costs about as much as the
-// latest survey did, it may stop early and return the length that it has got to.
-fn Search.appraise(
-  edit self,
+// Works outward from a supply, starting with these links, until there might be stock enough for
+// this much more of it. It may stop early, at the length that it has got to.
+pub fn Appraisal.new(
+  search: Search,
   shelf: Shelf,
   supply: Supply,
   more: Positive,
-  first: [LinkId]? = none,
-) -> Length {
-  claim @has_same_rules(old self)
-
-  var appraisal = Appraisal {}, length: Length = 1
+  first: [LinkId],
+) -> Appraisal {
+  var appraisal = Appraisal {}
   appraisal.worths[supply.item] = F64.infinity()
-  onward = @book.links_after(supply.item)
-  appraisal.add_links(self, shelf, first else onward, worth: 1.0)
+  appraisal.add_links(search, shelf, first, worth: 1.0)
 
   // Some link has to replace one more, and that may take a whole batch.
-  least = appraisal.links.map(id => cost_of_next(@book, shelf, supply, id)).min() else 0.0
-  needed = max(least, F64(more) - surplus(@book, shelf, supply) * margin)
-  while appraisal.total * margin < needed and appraisal.links.size < 4 * @surveyed() {
+  least = appraisal.links.map(id => cost_of_next(search.book, shelf, supply, id)).min() else 0.0
+  needed = max(least, F64(more) - surplus(search.book, shelf, supply) * margin)
+  most_links = links_per_surveyed * search.round.surveyed()
+  while appraisal.total * margin < needed and appraisal.links.size < most_links {
     if appraisal.risen.is_empty() {
-      length = endless
+      appraisal.length = endless
       break
     }
 
     for item in replace(edit appraisal.risen, Set()) {
-      appraisal.add_links(self, shelf, @book.links_after(item), appraisal.worths[item])
+      appraisal.add_links(search, shelf, search.book.links_after(item), appraisal.worths[item])
     }
 
-    length += 1
+    appraisal.length += 1
   }
 
-  if edit @asked is some(asked) { asked.extend(appraisal.links) }
-  length
+  appraisal
 }
 
 // Passes an item's worth on to the stand-ins that these links give it.
