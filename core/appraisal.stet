@@ -7,9 +7,9 @@
 import ./length { Length, endless }
 import ./rule { Amount, Positive, Rule }
 import ./rulebook { LinkId, Rulebook }
-import ./search { Search }
 import ./shelf { Shelf }
 import ./supply { Supply }
+import ./walk { Walk }
 
 // An appraisal stops once it has looked at this many links for each that the latest survey did, so
 // that the two cost about the same.
@@ -35,7 +35,7 @@ pub type Appraisal {
 // Works outward from a supply, starting with these links, until there might be stock enough for
 // this much more of it. It may stop early, at the length that it has got to.
 pub fn Appraisal.new(
-  search: Search,
+  walk: Walk,
   shelf: Shelf,
   supply: Supply,
   more: Positive,
@@ -43,12 +43,12 @@ pub fn Appraisal.new(
 ) -> Appraisal {
   var appraisal = Appraisal {}
   appraisal.worths[supply.item] = F64.infinity()
-  appraisal.add_links(search, shelf, first, worth: 1.0)
+  appraisal.add_links(walk, shelf, first, worth: 1.0)
 
   // Some link has to replace one more, and that may take a whole batch.
-  least = appraisal.links.map(id => cost_of_next(search.book, shelf, supply, id)).min() else 0.0
-  needed = max(least, F64(more) - surplus(search.book, shelf, supply) * margin)
-  most_links = links_per_surveyed * search.round.surveyed()
+  least = appraisal.links.map(id => cost_of_next(walk.book, shelf, supply, id)).min() else 0.0
+  needed = max(least, F64(more) - surplus(walk.book, shelf, supply) * margin)
+  most_links = links_per_surveyed * walk.round.surveyed()
   while appraisal.total * margin < needed and appraisal.links.size < most_links {
     if appraisal.risen.is_empty() {
       appraisal.length = endless
@@ -56,7 +56,7 @@ pub fn Appraisal.new(
     }
 
     for item in replace(edit appraisal.risen, Set()) {
-      appraisal.add_links(search, shelf, search.book.links_after(item), appraisal.worths[item])
+      appraisal.add_links(walk, shelf, walk.book.links_after(item), appraisal.worths[item])
     }
 
     appraisal.length += 1
@@ -66,10 +66,10 @@ pub fn Appraisal.new(
 }
 
 // Passes an item's worth on to the stand-ins that these links give it.
-fn Appraisal.add_links(edit self, search: Search, shelf: Shelf, links: [LinkId], worth: F64) {
+fn Appraisal.add_links(edit self, walk: Walk, shelf: Shelf, links: [LinkId], worth: F64) {
   for id in links {
-    rule = search.book.link(id).rule
-    if not search.may_use(rule) { continue }
+    rule = walk.book.link(id).rule
+    if not walk.may_use(rule) { continue }
     @links.push(id)
     part = rule.to[scarcest(rule, shelf)]
     offer = worth * rate(rule, part)

@@ -45,7 +45,9 @@ pub fn Job.new(
   Job { book, needs, context, allowed_ties, positions }
 }
 
-pub fn Job.search_for(self, need: Size) -> Search { Search(@book, @context + @needs[need].context) }
+pub fn Job.search_for(self, need: Size, notes_asked: Bool = false) -> Search {
+  Search(@book, @context + @needs[need].context, notes_asked)
+}
 
 // Returns none if the tie isn't allowed, one of its rules has nothing to replace, or a limit keeps
 // one of its needs from being wholly replaced.
@@ -93,8 +95,7 @@ pub fn Job.draw_for(
   }
 
   var supplies = members.map(member => Supply { item: @needs[member.need].item })
-  var searches = members.map(member => @search_for(member.need)), length = 1
-  for edit search in searches { search.asked = Set<LinkId>() }
+  var searches = members.map(member => @search_for(member.need, notes_asked: true)), length = 1
 
   // Members with the same link and tags are alike while they hold nothing. So once one has found
   // nothing, its search goes on for them all.
@@ -134,7 +135,7 @@ pub fn Job.draw_for(
   }
 
   for search in searches {
-    if search.asked is some(ids) { asked.add_all(ids) }
+    if search.walk.asked is some(ids) { asked.add_all(ids) }
   }
 
   supplies

@@ -15,19 +15,20 @@ pub fn Search.begin_bill(
   id: LinkId,
   target: Quantity,
 ) -> Quantity? {
-  proved require supply.is_sound(@book, @context)
-  claim @has_same_rules(old self)
-  claim supply.is_sound(@book, @context) and only_moved(old shelf, old supply, shelf, supply)
+  proved require supply.is_sound(@walk.book, @walk.context)
+  claim @walk.has_same_rules(old @walk)
+  claim supply.is_sound(@walk.book, @walk.context)
+    and only_moved(old shelf, old supply, shelf, supply)
   claim supply.has_same_cover(old supply)
   claim if result is some(most) { most <= target }
 
   covered = supply.covered()
-  more = try most_made(@book, @context, shelf, id, target - covered)
+  more = try most_made(@walk.book, @walk.context, shelf, id, target - covered)
   if covered + more == target or not @trade_parts(edit shelf, edit supply) { return covered + more }
 
   // What one part gives up may be another's own item. It's further down the bill, so this ends.
   while @trade_parts(edit shelf, edit supply) {}
-  covered + (try most_made(@book, @context, shelf, id, target - covered))
+  covered + (try most_made(@walk.book, @walk.context, shelf, id, target - covered))
 }
 
 // Brings a supply up to the goal that `begin_bill` gave, by the bill's first link. The search was
@@ -39,19 +40,20 @@ pub fn Search.finish_bill(
   id: LinkId,
   goal: Quantity,
 ) {
-  proved require supply.is_sound(@book, @context) and @book.replaces(id, supply.item)
-  claim supply.is_sound(@book, @context)
+  proved require supply.is_sound(@walk.book, @walk.context) and @walk.book.replaces(id, supply.item)
+  claim supply.is_sound(@walk.book, @walk.context)
   claim only_extended(old shelf, old supply, shelf, supply, id, goal)
 
-  var direct = Search { book: @book, context: copy @context, is_direct: true }
-  direct.give_turn(edit shelf, edit supply, id, goal, length: @book.links.size)
+  var direct = Walk.direct(@walk.book, @walk.context)
+  _ = direct.take_most(edit shelf, edit supply, id, goal, length: @walk.book.links.size)
 }
 
 // Has each part take its own item in place of its stand-ins, and returns whether any did.
 fn Search.trade_parts(edit self, edit shelf: Shelf, edit supply: Supply) -> Bool {
-  proved require supply.is_sound(@book, @context)
-  claim @has_same_rules(old self)
-  claim supply.is_sound(@book, @context) and only_moved(old shelf, old supply, shelf, supply)
+  proved require supply.is_sound(@walk.book, @walk.context)
+  claim @walk.has_same_rules(old @walk)
+  claim supply.is_sound(@walk.book, @walk.context)
+    and only_moved(old shelf, old supply, shelf, supply)
   claim supply.has_same_cover(old supply)
 
   var has_traded = false
@@ -65,17 +67,17 @@ fn Search.trade_parts(edit self, edit shelf: Shelf, edit supply: Supply) -> Bool
 }
 
 fn Search.trade_part(edit self, edit shelf: Shelf, edit part: Supply) -> Bool {
-  proved require part.is_sound(@book, @context) and part.continues_chain(@book)
-  claim @has_same_rules(old self)
-  claim part.is_sound(@book, @context) and only_moved(old shelf, old part, shelf, part)
-  claim part.continues_chain(@book) and part.swaps.size <= (old part).swaps.size
+  proved require part.is_sound(@walk.book, @walk.context) and part.continues_chain(@walk.book)
+  claim @walk.has_same_rules(old @walk)
+  claim part.is_sound(@walk.book, @walk.context) and only_moved(old shelf, old part, shelf, part)
+  claim part.continues_chain(@walk.book) and part.swaps.size <= (old part).swaps.size
   claim part.total() == (old part).total()
 
   traded = min(shelf.left(part.item), part.swaps.sum(swap => swap.replaced - swap.settled))
   if traded > 0 {
     // The stand-ins go first, since both together could come to more than an Int holds.
     covered = part.covered()
-    _ = trim(@book, proof_only(@context[..]), edit shelf, edit part, covered - traded)
+    _ = trim(@walk.book, proof_only(@walk.context[..]), edit shelf, edit part, covered - traded)
     shelf.draw(edit part, covered)
   }
 

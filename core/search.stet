@@ -1,44 +1,37 @@
-// Finds stand-ins for one need, by a depth-first search of the rules for each length of chain.
-//
-// Each step of a chain takes a call of `extend`, `grow` and `follow`, so their frames set the
-// longest chain that fits on the stack. `grow` is inline so that they share one.
+// Finds stand-ins for one need, shortest chains first. It works in rounds, one for each length that
+// might find something, and decides in which of them each of the need's links has a turn. Its Walk
+// then follows that link's chains.
 
-part making, turns
+part making
 
-import hint
-import ./appraisal { Appraisal }
 import ./bill { most_made }
-import ./length { Length, endless, one_longer }
-import ./round { Round }
-import ./rule { Positive, Quantity, Rule, less_takes_less }
+import ./length { Length, endless }
+import ./rule { Quantity }
 import ./rulebook { LinkId, Rulebook }
 import ./shelf { Shelf }
-import ./supply { Supply, Swap, empty_swap_holds_nothing, only_extended, only_moved, only_resized }
-import ./survey { Survey }
-import ./trimming { trim, trim_swap }
+import ./supply { Supply, only_extended, only_moved }
+import ./trimming { trim }
+import ./walk { Walk }
 
+// After an appraisal, the next one waits until the length has grown by one part in this many.
+const appraisal_gap_divisor = 4
+
+// A search lasts for one turn of a need, or for one try of its tie.
 pub type Search {
-  pub readonly book: read Rulebook,
-  pub readonly context: List<Text>,
+  pub readonly walk: Walk,
   // The length of the chains that this round is for, and the least one that it has put off.
+  // `end_round` sets both for the next.
   pub readonly length: Length = 1,
   put_off_until: Length = endless,
-  // The need's own links that gave nothing, and may sit out the rounds before this length.
+  // The need's own links that gave nothing, each with the length at which it has its next turn.
   resting: Map<LinkId, Length> = Map(),
   // A round of this length or more ends by weighing the stock.
   next_appraisal: Length = 1,
-  // The items that the current chain is replacing, which it may not come back to.
-  path: Set<Text> = Set(),
-  pub readonly round: Round = Round {},
-  // Whether swaps are tried again even if they can't grow, since they may find better stand-ins.
-  is_trading: Bool = false,
-  // Whether each link is given all the steps that are left at once, and not the fewest first.
-  is_direct: Bool = false,
-  // The links whose parts have been looked for in stock. They're only noted if this is set.
-  pub asked: Set<LinkId>? = none,
 }
 
-pub fn Search.new(book: Rulebook, take context: List<Text>) -> Search { Search { book, context } }
+pub fn Search.new(book: Rulebook, take context: List<Text>, notes_asked: Bool = false) -> Search {
+  Search { walk: Walk(book, context, notes_asked) }
+}
 
 // Adds stand-ins to a supply by one link, until it covers `target` or the chains of this length run
 // out. The first round is for a length of 1, and `end_round` gives each later one.
@@ -50,202 +43,74 @@ pub fn Search.give_turn(
   target: Quantity,
   length: Length,
 ) {
-  proved require supply.is_sound(@book, @context) and @book.replaces(id, supply.item)
-  claim @has_same_rules(old self)
-  claim supply.is_sound(@book, @context)
+  proved require supply.is_sound(@walk.book, @walk.context) and @walk.book.replaces(id, supply.item)
+  claim @walk.has_same_rules(old @walk) and supply.is_sound(@walk.book, @walk.context)
   claim only_extended(old shelf, old supply, shelf, supply, id, target)
 
   if length < @length { return }
   var turn = @resting.get(id) else length
   if turn <= length {
     before = supply.covered()
-    turn = @take_most(edit shelf, edit supply, id, target, length)
+    turn = @walk.take_most(edit shelf, edit supply, id, target, length)
     if supply.covered() == before and turn > length + 1 { @resting[id] = turn }
   }
 
   @put_off_until = min(@put_off_until, turn)
 }
 
-// Takes as much as a link gives in `length` steps, and returns when it might give more.
-fn Search.take_most(
+// Ends the round for chains of this length, which tried these links and left the supply short.
+// Returns the length of the next one, and prepares for it unless that's more than `longest`.
+pub fn Search.end_round(
   edit self,
-  edit shelf: Shelf,
-  edit supply: Supply,
-  id: LinkId,
-  target: Quantity,
+  shelf: Shelf,
+  supply: Supply,
+  links: [LinkId],
   length: Length,
+  longest: Length = endless,
 ) -> Length {
-  proved require supply.is_sound(@book, @context) and @book.replaces(id, supply.item)
-  claim @has_same_rules(old self)
-  claim supply.is_sound(@book, @context)
-  claim only_extended(old shelf, old supply, shelf, supply, id, target)
+  claim @walk.has_same_rules(old @walk)
 
-  // Only a swap from an earlier pass can be this long already.
-  @is_trading = supply.swap_by(id) is some(swap) and swap.gains.longest() >= length
-  var next: Length = @extend(edit shelf, edit supply, id, target, length)
-  if not @round.spent.has_restocked { return next }
+  if length < @length { return @length }
 
-  // If a kit's parts share a stand-in, the first part may have taken all of it and starved the
-  // rest, where asking for less would have worked. So see whether one more fits, and then bisect.
-  start = supply.covered()
-  var step = target - start, more = min(step, 1)
-  loop {
-    invariant only_extended(old shelf, old supply, shelf, supply, id, target)
-    invariant supply.total() + more <= max(target, (old supply).total())
+  // A swap from an earlier pass has a turn at its own length, to trade for stock that was freed.
+  held = supply.swaps.map(swap => swap.gains.longest())
+  trade = held.filter(one => one > length).min() else endless
+  var next = @next_worth_trying(shelf, length)
 
-    before = supply.covered()
-    @round.spent.forget(@round.surveyed())
-    next = min(next, @extend(edit shelf, edit supply, id, before + more, length))
-    if supply.covered() != before { @round.spent.note_gain() }
-    if supply.covered() == start or step <= 1 { break }
-    step = step.ceil_div(2)
-    more = min(step, target - supply.covered())
+  // Where every round finds something, weighing the stock after each would only slow them down.
+  if next != endless and @walk.round.surveys.size > 0 and length >= @next_appraisal {
+    @next_appraisal = length + length / appraisal_gap_divisor
+    next = max(next, min(trade, @walk.appraise(shelf, supply, more: 1, links)))
   }
 
-  @round.spent.forget(@round.surveyed())
+  @walk.round.clear()
+  if next != endless and next <= longest {
+    @walk.add_survey(shelf, supply, links, next)
+    next = min(trade, max(next, @walk.round.length_from(supply.item)))
+  }
+
+  @length = next
+  @put_off_until = endless
   next
 }
 
-// Asks a link for all that's missing at once, and keeps as much as it gives in `length` steps.
-// If that isn't enough, the result is the next length at which it might give more.
-fn Search.extend(
-  edit self,
-  edit shelf: Shelf,
-  edit supply: Supply,
-  id: LinkId,
-  target: Quantity,
-  length: Length,
-) -> Length {
-  proved require supply.is_sound(@book, @context) and @book.replaces(id, supply.item)
-  claim @has_same_rules(old self)
-  claim supply.is_sound(@book, @context)
-  claim only_extended(old shelf, old supply, shelf, supply, id, target)
+// Returns the least length that might give more, going by what the round for this one has met.
+fn Search.next_worth_trying(edit self, shelf: Shelf, length: Length) -> Length {
+  claim @walk.has_same_rules(old @walk)
 
-  missing = target - supply.covered()
-  if missing <= 0 { return endless }
-  turn = @turn_of(shelf, supply, id, length)
-  if turn > length or turn == endless { return turn }
+  survey = @walk.round.surveys.last() else return @put_off_until
 
-  // An earlier use of the link is extended, so that its parts are only rounded up once.
-  var swap = supply.remove_swap(id) else Swap(id, @book.link(id).rule)
-  wanted = swap.replaced + missing
-  began = @round.spent.changes
-  @path.add(supply.item)
-
-  next = @grow(edit shelf, edit swap, wanted, length)
-  _ = @path.swap_remove(supply.item)
-  swap.gains.add(length, missing - (wanted - swap.replaced))
-  if swap.replaced < wanted { @round.spent.add(id, began, length, swap.replaced) }
-
-  proof empty_swap_holds_nothing(swap, @book, @context)
-  supply.add_swap(swap)
-  next
-}
-
-inline fn Search.grow(
-  edit self,
-  edit shelf: Shelf,
-  edit swap: Swap,
-  wanted: Quantity,
-  length: Length,
-) -> Length {
-  proved require swap.is_sound(@book, @context)
-  claim @has_same_rules(old self)
-  claim swap.is_sound(@book, @context) and swap.is_exact(@book)
-  claim only_resized(old shelf, old swap, shelf, swap)
-  claim swap.replaced <= wanted
-
-  rule = @book.link(swap.link).rule
-  var goal = wanted, next = endless
-  for part in rule.to { goal = rule.covers(part, Int.max_value(), goal) }
-
-  // Every part is drawn first, so that one part's stand-in can't take another part's stock.
-  for at, part in rule.to {
-    invariant @has_same_rules(old self) and swap.is_sound(@book, @context)
-    invariant only_resized(old shelf, old swap, shelf, swap)
-
-    shelf.draw(edit swap.parts[at], Int(rule.takes(part, goal)))
-    if swap.parts[at].from_stock > 0 { @round.scraps.note_left(part.item, shelf.left(part.item)) }
+  // The links that were barred may be the way to plentiful stock, so they need another round.
+  if @walk.round.spent.has_barred {
+    @resting = Map()
+    if @walk.round.scraps.write_off(@walk.book, survey.links, shelf) { return length + 1 }
   }
 
-  for at, part in rule.to {
-    invariant @has_same_rules(old self) and swap.is_sound(@book, @context)
-    invariant only_resized(old shelf, old swap, shelf, swap)
-    invariant every done in 0..at { rule.due(rule.to[done], goal) <= swap.parts[done].total() }
-
-    spec asked = goal
-    due = Int(rule.takes(part, goal))
-    failures = @round.spent.failures
-    var onward = if rule.chaining.may_be_followed {
-      // allow(may-not-terminate): each level has one step less to spend.
-      @follow(edit shelf, edit swap.parts[at], due, length - 1)
-    } else {
-      endless
-    }
-
-    goal = rule.covers(part, swap.parts[at].covered(), goal)
-    if swap.parts[at].covered() < due {
-      // A part that needs several more, and has cost enough already, waits until they may be there.
-      more = Int(rule.takes(part, goal + 1)) - swap.parts[at].covered()
-      if more > 1 and onward != endless and not @is_trading and @round.is_survey_stale(failures) {
-        onward = max(onward, @appraise(shelf, swap.parts[at], more))
-      }
-
-      next = one_longer(onward)
-    }
-
-    prove every other in rule.to { rule.due(other, goal) <= rule.due(other, asked) } by {
-      less_takes_less(rule, other, goal, asked)
-    }
-  }
-
-  // The scarcest part decides how much is replaced.
-  @round.spent.note_trim(trim_swap(@book, proof_only(@context[..]), edit shelf, edit swap, goal))
-  next
+  if length >= survey.longest_chain() { endless } else { @put_off_until }
 }
 
-// Continues a chain, by replacing what is missing of a stand-in, shortest chains first. If they run
-// out, the result is the next length after `longest` that might give more.
-fn Search.follow(
-  edit self,
-  edit shelf: Shelf,
-  edit supply: Supply,
-  target: Quantity,
-  longest: Length,
-) -> Length {
-  proved require supply.continues_chain(@book)
-  proved require supply.is_sound(@book, @context)
-  claim @has_same_rules(old self)
-  claim supply.is_sound(@book, @context) and only_moved(old shelf, old supply, shelf, supply)
-  claim supply.continues_chain(@book)
-
-  if supply.covered() >= target { return endless }
-  links = @book.links_after(supply.item)
-  outer_surveys = @round.surveys.size
-  var turns = links.map(id => @turn_of(shelf, supply, id, length: 0))
-  var failures = @round.spent.failures
-  loop {
-    length = turns.min() else endless
-    if length > longest or supply.covered() >= target {
-      @round.surveys.truncate(outer_surveys)
-      return length
-    }
-
-    if @round.is_survey_stale(failures) {
-      @round.surveys.truncate(outer_surveys)
-      @add_survey(shelf, supply, links, longest)
-      failures = @round.spent.failures
-    }
-
-    steps = if @is_direct { longest } else { length }
-    for at, id in links {
-      if turns[at] == length {
-        turns[at] = @extend(edit shelf, edit supply, id, target, steps)
-      }
-    }
-  }
-}
-
-pub spec fn Search.has_same_rules(self, other: Search) -> Bool {
-  identical(@book, other.book) and @context == other.context
+// Goes on from where a search for the same stand-ins ended its last round.
+pub fn Search.resume_from(edit self, other: Search) {
+  @length = other.length
+  @walk.round = other.walk.round
 }

@@ -5,9 +5,9 @@ import ./frontier { Frontier }
 import ./length { Length, endless }
 import ./rule { Quantity }
 import ./rulebook { LinkId }
-import ./search { Search }
 import ./shelf { Shelf }
 import ./supply { Supply }
+import ./walk { Walk }
 
 // A survey doesn't know how much will be asked for, or what else will take the same stock. So the
 // real chains may be longer than it says, or not exist, but they're never shorter.
@@ -37,29 +37,29 @@ data Way { place: Size, lacking: Size }
 
 // Surveys the chains that could add to a supply, starting with these links, to this depth or more.
 pub fn Survey.new(
-  search: Search,
+  walk: Walk,
   shelf: Shelf,
   supply: Supply,
   first: [LinkId],
   depth: Length,
 ) -> Survey {
   var survey = Survey {}
-  if not search.round.scraps.has_written_off { survey.note_rounded(search, supply) }
+  if not walk.round.scraps.has_written_off { survey.note_rounded(walk, supply) }
   _ = survey.frontier.reach(supply.item, () => Item { name: supply.item, depth: 0 })
-  for id in first { survey.add_link(search, shelf, id) }
+  for id in first { survey.add_link(walk, shelf, id) }
   survey.frontier.mark_explored()
-  while survey.depth() < depth { survey.explore_next(search, shelf) }
-  survey.widen(search, shelf)
+  while survey.depth() < depth { survey.explore_next(walk, shelf) }
+  survey.widen(walk, shelf)
   survey
 }
 
 // Goes on until it finds a chain to stock, or that there's none. Stock is usually near, so it
 // leaves out most of a large web. But it doubles at least once, or a long chain could take a round
 // for each step.
-fn Survey.widen(edit self, search: Search, shelf: Shelf) {
+fn Survey.widen(edit self, walk: Walk, shelf: Shelf) {
   loop {
     size = @links.size
-    while @depth() != endless and @links.size <= 2 * size { @explore_next(search, shelf) }
+    while @depth() != endless and @links.size <= 2 * size { @explore_next(walk, shelf) }
     @measure()
     if @frontier.items[0].length <= @depth() { break }
   }
@@ -76,25 +76,23 @@ pub fn Survey.longest_chain(self) -> Length {
   if @depth() == endless { @frontier.items.size } else { endless }
 }
 
-fn Survey.explore_next(edit self, search: Search, shelf: Shelf) {
-  links = search.book.links_after(@frontier.items[@frontier.explored].name)
-  for id in links { @add_link(search, shelf, id) }
+fn Survey.explore_next(edit self, walk: Walk, shelf: Shelf) {
+  links = walk.book.links_after(@frontier.items[@frontier.explored].name)
+  for id in links { @add_link(walk, shelf, id) }
   @frontier.mark_explored()
 }
 
 // Adds a link from the item that's being explored.
-fn Survey.add_link(edit self, search: Search, shelf: Shelf, id: LinkId) {
-  rule = search.book.link(id).rule
-  if not search.may_use(rule) or rule.to.any(part => part.item == @frontier.items[0].name) {
-    return
-  }
+fn Survey.add_link(edit self, walk: Walk, shelf: Shelf, id: LinkId) {
+  rule = walk.book.link(id).rule
+  if not walk.may_use(rule) or rule.to.any(part => part.item == @frontier.items[0].name) { return }
 
   @links.push(id)
   var lacking = 0
   for part in rule.to {
-    is_at_hand = search.round.is_at_hand(shelf, rule, part, 0)
+    is_at_hand = walk.round.is_at_hand(shelf, rule, part, 0)
       or (@rounded.get(id) is some(uses)
-        and uses.any(use => search.round.is_at_hand(shelf, rule, part, use)))
+        and uses.any(use => walk.round.is_at_hand(shelf, rule, part, use)))
     if not is_at_hand { lacking += 1 }
 
     // A part that's at hand can run out, so what's behind it is surveyed too.
@@ -134,13 +132,13 @@ fn Survey.measure(edit self) {
   }
 }
 
-fn Survey.note_rounded(edit self, search: Search, supply: Supply) {
+fn Survey.note_rounded(edit self, walk: Walk, supply: Supply) {
   for swap in supply.swaps {
-    if search.book.link(swap.link).rule.from.quantity > 1 {
+    if walk.book.link(swap.link).rule.from.quantity > 1 {
       @rounded.get_or_insert(swap.link, []).push(swap.replaced)
     }
 
     // allow(may-not-terminate): each level is one step further down a finite tree of supplies.
-    for part in swap.parts { @note_rounded(search, part) }
+    for part in swap.parts { @note_rounded(walk, part) }
   }
 }
