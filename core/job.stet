@@ -45,9 +45,8 @@ pub fn Job.new(
   Job { book, needs, context, allowed_ties, positions }
 }
 
-pub fn Job.search_for(self, need: Size, notes_asked: Bool = false) -> Search {
-  Search(@book, @context + @needs[need].context, notes_asked)
-}
+// A need's context is the list's tags and its own.
+pub fn Job.tags_for(self, need: Size) -> List<Text> { @context + @needs[need].context }
 
 // Returns none if the tie isn't allowed, one of its rules has nothing to replace, or a limit keeps
 // one of its needs from being wholly replaced.
@@ -95,7 +94,8 @@ pub fn Job.draw_for(
   }
 
   var supplies = members.map(member => Supply { item: @needs[member.need].item })
-  var searches = members.map(member => @search_for(member.need, notes_asked: true)), length = 1
+  var searches = members.map(member => Search(@book, @tags_for(member.need), notes_asked: true))
+  var length = 1
 
   // Members with the same link and tags are alike while they hold nothing. So once one has found
   // nothing, its search goes on for them all.

@@ -1,5 +1,6 @@
 // Decides which need gets stock first, which of its rules is tried first, and when a tie is made.
 
+import ./bill_serving { begin_bill, finish_bill }
 import ./cover { accounts_for }
 import ./job { Job, Member }
 import ./length { Length, endless }
@@ -7,6 +8,7 @@ import ./limits { gives_only_named, keeps_limits }
 import ./plan { Plan, used, write_up }
 import ./rule { Quantity }
 import ./rulebook { LinkId, Tie }
+import ./search { Search }
 import ./shares { gives_shares, is_tied, keeps_shares, share, unclaimed, writing_gives_shares }
 import ./shelf { Shelf }
 import ./supply { Supply, held }
@@ -111,31 +113,35 @@ fn Planner.serve(edit self, job: Job, need: Size) {
   claim keeps_shares(old @supplies, @supplies, job.book, job.needs)
 
   target = job.needs[need].target(@supplies[need].from_stock)
-  tags = job.context + job.needs[need].context
+  tags = job.tags_for(need)
   untied = job.book.links_from(job.needs[need].item).filter(id => {
     job.book.link(id).rule.tie is none and job.book.link(id).rule.suits(tags)
   })
 
-  [first] = untied else return @substitute(job, need, untied, target)
-  var search = job.search_for(need)
-  most = search.begin_bill(edit @shelf, edit @supplies[need], first, target)
-  @substitute(job, need, untied, most else target)
-  if most is some(goal) and @supplies[need].covered() < goal {
-    search.finish_bill(edit @shelf, edit @supplies[need], first, goal)
+  bill = begin_bill(job.book, tags, edit @shelf, edit @supplies[need], untied, target)
+  @substitute(job, need, target, untied, goal: bill?.most else target)
+  if bill is some(plain) {
+    finish_bill(job.book, tags, edit @shelf, edit @supplies[need], plain)
   }
 }
 
-// Takes what is one step from the need, then what is two, and so on, until it's covered or has
-// reached its limit. The untied links are only asked to bring it up to `goal`.
-fn Planner.substitute(edit self, job: Job, need: Size, untied: [LinkId], goal: Quantity) {
+// Takes what is one step from the need, then what is two, and so on, until it covers `target`.
+// The untied links are only asked to bring it up to `goal`.
+fn Planner.substitute(
+  edit self,
+  job: Job,
+  need: Size,
+  target: Quantity,
+  untied: [LinkId],
+  goal: Quantity,
+) {
   proved require @is_sound(job) and need < job.needs.size
-  proved require goal <= job.needs[need].target(@supplies[need].from_stock)
+  proved require goal <= target and target == job.needs[need].target(@supplies[need].from_stock)
   claim @is_sound(job) and every item: Text { @stock(item) == (old self).stock(item) }
   claim keeps_shares(old @supplies, @supplies, job.book, job.needs)
 
-  target = job.needs[need].target(@supplies[need].from_stock)
   links = job.book.links_from(job.needs[need].item)
-  var search = job.search_for(need), length = 1
+  var search = Search(job.book, job.tags_for(need)), length = 1
   while length != endless {
     invariant @is_sound(job) and every item: Text { @stock(item) == (old self).stock(item) }
 

@@ -78,6 +78,9 @@ pub fn Rulebook.new(rules: [Rule]) -> Rulebook fails BadRule {
 
 internal fn Rulebook.link(self, id: LinkId) -> read Link { @links[id] }
 
+// No chain uses a link twice, so none has more steps than this.
+internal fn Rulebook.longest_chain(self) -> Size { @links.size }
+
 // Returns the links that replace an item, best first.
 internal fn Rulebook.links_from(self, item: Str) -> [LinkId] {
   from self

@@ -2,15 +2,11 @@
 // might find something, and decides in which of them each of the need's links has a turn. Its Walk
 // then follows that link's chains.
 
-part making
-
-import ./bill { most_made }
 import ./length { Length, endless }
 import ./rule { Quantity }
 import ./rulebook { LinkId, Rulebook }
 import ./shelf { Shelf }
-import ./supply { Supply, only_extended, only_moved }
-import ./trimming { trim }
+import ./supply { Supply, only_extended }
 import ./walk { Walk }
 
 // After an appraisal, the next one waits until the length has grown by one part in this many.

@@ -28,7 +28,7 @@ pub type Walk {
   pub round: Round = Round {},
 
   // Whether swaps are tried again even if they can't grow, since they may find better stand-ins.
-  // Each call of `take_most` sets it for itself.
+  // Each call of `take_most` sets it for itself. `trade_parts` says why a plain bill needs more.
   is_trading: Bool = false,
 
   // The items that the current chain is replacing, which it may not come back to. `extend` adds one

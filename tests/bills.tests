@@ -198,6 +198,12 @@ test "a bill makes the most of the stock that a tie frees after its first turn" 
   }
 }
 
+test "a part trades for its own item once a tie frees it, so that another part gets the stand-in" {
+  rules = rules_of("top > a, b; a > x; b > x") + [tied("gone > new"), tied("a > new")]
+  plan = plan_for(rules, needs_of("2 top, gone, 2 a"), "2 a, 2 x, 3 new")
+  expect taken_by(plan, 0) == "2 a, 2 x" and outcome(plan) == ""
+}
+
 test "a part as large as an Int holds still trades for stock that a tie frees" {
   most = Int.max_value()
   rules = rules_of("top > {most} a; a > b") + [tied("gone > new"), tied("a > new")]
