@@ -1,11 +1,8 @@
 // The list that is being revised, and how a tie would apply to it.
 
-import ./length { Length, endless }
 import ./plan { Need }
 import ./rulebook { LinkId, Rulebook, Tie }
-import ./search { Search }
-import ./shelf { Shelf }
-import ./supply { Supply, held }
+import ./supply { Supply }
 
 pub type Job {
   pub readonly book: read Rulebook,
@@ -48,6 +45,10 @@ pub fn Job.new(
 // A need's context is the list's tags and its own.
 pub fn Job.tags_for(self, need: Size) -> List<Text> { @context + @needs[need].context }
 
+pub fn Job.has_several_needs_for(self, item: Str) -> Bool {
+  @positions.get(item) is some(ats) and ats.size > 1
+}
+
 // Returns none if the tie isn't allowed, one of its rules has nothing to replace, or a limit keeps
 // one of its needs from being wholly replaced.
 pub fn Job.members(self, tie: Tie) -> List<Member>? {
@@ -72,73 +73,6 @@ pub fn Job.members(self, tie: Tie) -> List<Member>? {
   }
 
   members
-}
-
-// Draws a new supply for each member, by its link alone, in chains of up to `longest` steps.
-// `latest` is the length that covered them all, or else the least that might. The links whose parts
-// were looked for are added to `asked`.
-pub fn Job.draw_for(
-  self,
-  edit shelf: Shelf,
-  members: [Member],
-  longest: Length,
-  edit asked: Set<LinkId>,
-  edit latest: Length,
-) -> List<Supply> {
-  proved require @are_members(members)
-  claim every i, supply in result { i < members.size and supply.is_only_by(members[i].link) }
-  claim result.size == members.size
-    and every at, supply in result { @fits(members[at].need, supply) }
-  claim every item: Text {
-    shelf.left(item) + held(result, item) == (old shelf).left(item)
-  }
-
-  var supplies = members.map(member => Supply { item: @needs[member.need].item })
-  var searches = members.map(member => Search(@book, @tags_for(member.need), notes_asked: true))
-  var length = 1
-
-  // Members with the same link and tags are alike while they hold nothing. So once one has found
-  // nothing, its search goes on for them all.
-  var fruitless = Map<(LinkId, [Text]), Search>()
-  latest = 1
-  while length != endless and latest <= longest {
-    var soonest = endless
-    for at, member in members {
-      invariant supplies.size == members.size
-        and every i, supply in supplies { @fits(members[i].need, supply) }
-
-      quantity = @needs[member.need].quantity
-      if supplies[at].covered() == quantity { continue }
-      edit search = searches[at]
-      kind = (member.link, @needs[member.need].context[..])
-      if supplies[at].swaps.is_empty() and fruitless.get(kind) is some(alike) {
-        if length < alike.length {
-          soonest = min(soonest, alike.length)
-          continue
-        }
-
-        search.resume_from(alike)
-      }
-
-      search.give_turn(edit shelf, edit supplies[at], member.link, quantity, length)
-      if supplies[at].covered() == quantity { continue }
-      next = search.end_round(shelf, supplies[at], [member.link], length, longest)
-      if supplies[at].swaps.is_empty() and @positions[supplies[at].item].size > 1 {
-        fruitless[kind] = search
-      }
-
-      soonest = min(soonest, next)
-      latest = max(latest, next)
-    }
-
-    length = soonest
-  }
-
-  for search in searches {
-    if search.walk.asked is some(ids) { asked.add_all(ids) }
-  }
-
-  supplies
 }
 
 pub fn Job.covers_all(self, members: [Member], supplies: [Supply]) -> Bool {

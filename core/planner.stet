@@ -12,6 +12,7 @@ import ./search { Search }
 import ./shares { gives_shares, is_tied, keeps_shares, share, unclaimed, writing_gives_shares }
 import ./shelf { Shelf }
 import ./supply { Supply, held }
+import ./tie_search { draw_tie }
 import ./ties { is_begun, is_made, keeps_ties, writing_keeps_ties }
 
 type Planner {
@@ -179,27 +180,25 @@ fn Planner.try_tie(edit self, job: Job, tie: Tie, length: Length) -> Length {
   // What the members hold is released first, since the tie may need it.
   before = members.map(member => @supplies[member.need])
   @shelf.release(before)
-  var asked = Set<LinkId>(), next: Length = endless
 
   // Each try starts afresh, so it looks about twice as far as it may go. That finds the tie's
   // length in a few tries, where it could otherwise take one for each step.
-  drawn =
-    job.draw_for(edit @shelf, members, length.saturating_add(length - 1), edit asked, edit next)
-  if next <= length and job.covers_all(members, drawn) {
+  trial = draw_tie(job, edit @shelf, members, longest: length.saturating_add(length - 1))
+  if trial.turn <= length and job.covers_all(members, trial.supplies) {
     spec earlier = self
-    @adopt(job, members, drawn)
-    proof adopting_keeps_ties(earlier, self, job, tie, members, drawn)
+    @adopt(job, members, trial.supplies)
+    proof adopting_keeps_ties(earlier, self, job, tie, members, trial.supplies)
     if before.any(supply => supply.holds_any(@awaited)) { @forget_tries() }
     endless
   } else {
-    @shelf.release(drawn)
+    @shelf.release(trial.supplies)
     @shelf.reclaim(before)
-    for id in asked {
+    for id in trial.asked {
       @awaited.extend(job.book.link(id).rule.to.map(part => part.item))
     }
 
-    @tried[tie] = next
-    next
+    @tried[tie] = trial.turn
+    trial.turn
   }
 }
 

@@ -3,6 +3,7 @@
 // then follows that link's chains.
 
 import ./length { Length, endless }
+import ./round { Round }
 import ./rule { Quantity }
 import ./rulebook { LinkId, Rulebook }
 import ./shelf { Shelf }
@@ -17,13 +18,18 @@ pub type Search {
   pub readonly walk: Walk,
   // The length of the chains that this round is for, and the least one that it has put off.
   // `end_round` sets both for the next.
-  pub readonly length: Length = 1,
+  length: Length = 1,
   put_off_until: Length = endless,
   // The need's own links that gave nothing, each with the length at which it has its next turn.
   resting: Map<LinkId, Length> = Map(),
   // A round of this length or more ends by weighing the stock.
   next_appraisal: Length = 1,
 }
+
+// All that one search needs to take over from another: the next round, and its length. Between
+// rounds no chain is being followed and nothing has been put off. `resting` and `next_appraisal`
+// only save a search from repeating its own work, so each keeps its own, as it does `asked`.
+pub type Bookmark { pub readonly length: Length, round: Round }
 
 pub fn Search.new(book: Rulebook, take context: List<Text>, notes_asked: Bool = false) -> Search {
   Search { walk: Walk(book, context, notes_asked) }
@@ -105,8 +111,11 @@ fn Search.next_worth_trying(edit self, shelf: Shelf, length: Length) -> Length {
   if length >= survey.longest_chain() { endless } else { @put_off_until }
 }
 
-// Goes on from where a search for the same stand-ins ended its last round.
-pub fn Search.resume_from(edit self, other: Search) {
-  @length = other.length
-  @walk.round = other.walk.round
+// This is only for use between rounds, once `end_round` has returned.
+pub fn Search.bookmark(self) -> Bookmark { Bookmark { length: @length, round: @walk.round } }
+
+// Goes on from where a search for the same stand-ins has got to, between rounds.
+pub fn Search.resume_from(edit self, bookmark: Bookmark) {
+  @length = bookmark.length
+  @walk.round = bookmark.round
 }
