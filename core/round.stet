@@ -44,6 +44,9 @@ pub fn Round.length_from(self, item: Str) -> Length { @surveys.last()?.length_fr
 // Whether a part's own stock is enough for a use of the rule to replace one more than this.
 pub fn Round.is_at_hand(self, shelf: Shelf, rule: Rule, part: Amount, replaced: Quantity) -> Bool {
   left = if @scraps.is_written_off(part.item) { 0 } else { shelf.left(part.item) }
+
+  // This is the commonest case, and needs no division.
+  if left == 0 and replaced == 0 { return false }
   more = replaced.checked_add(1) else return false
   rule.takes(part, more) - rule.takes(part, replaced) <= left
 }

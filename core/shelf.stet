@@ -65,5 +65,5 @@ fn Shelf.add(edit self, item: Str, quantity: Quantity) {
 }
 
 fn Shelf.remove(edit self, item: Str, quantity: Quantity) {
-  if quantity > 0 { @items[item] = @left(item) - quantity }
+  if quantity > 0 { @items[item] -= quantity }
 }
