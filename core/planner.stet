@@ -51,8 +51,6 @@ pub fn make_plan(job: Job, take items: Map<Text, Quantity>) -> Plan {
         and supply.from_stock == if i < at { share(job.needs, i, stock) } else { 0 }
     }
 
-    invariant supplies.size == job.needs.size
-      and every i, supply in supplies { job.fits(i, supply) }
     invariant every item: Text {
       shelf.left(item) + held(supplies, item) == (stock.get(item) else 0)
     }

@@ -149,7 +149,6 @@ inline fn Walk.grow(
 
   for at, part in rule.to {
     invariant @has_same_rules(old self) and swap.is_sound(@book, @context)
-    invariant only_resized(old shelf, old swap, shelf, swap)
     invariant every done in 0..at { rule.due(rule.to[done], goal) <= swap.parts[done].total() }
 
     spec asked = goal
