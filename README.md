@@ -1,12 +1,19 @@
 # What Can Stand In
 
-A Stet package that chooses replacements for unavailable parts, ingredients or resources. Give it
-ranked substitution rules, a list of needs, a context and the stock on hand. It returns a revised
-list with each substitution's chain, and whatever remains short. It can also
-[limit how much of a need is replaced](#limiting-a-needs-stand-ins), and fill [orders](#orders) in
-whole units.
+This Stet package chooses replacements for parts, ingredients or resources that you don't have. You
+give it ranked substitution rules, a list of needs, a context and the stock on hand. It returns a
+revised list that shows how each stand-in was reached, and it tells you what is still short. It can
+also [limit how much of a need is replaced](#limiting-a-needs-stand-ins), and fill
+[orders](#orders) in whole units.
 
-Add it to your program with `stet add PATH/TO/THIS/FOLDER local/standin`.
+It follows your priorities, and doesn't look for the best possible use of scarce stock. Read
+[the limits that affect an answer](#limits-that-affect-an-answer) before you rely on a shortage.
+
+## Making a plan
+
+Add the package to your program with `stet add PATH/TO/THIS/FOLDER local/standin`. Then put your
+rules in a `Rulebook`, and call `plan`. In this example, a baker is low on butter and eggs, and has
+no buttermilk.
 
 ```stet
 import local/standin { Amount, Need, Quantity, Rule, Rulebook }
@@ -28,6 +35,8 @@ fn main() {
 }
 ```
 
+Save that as src/main.stet, and `stet run src/main.stet` prints:
+
 ```text
 50 butter
 80 oil for 100 butter [oil]
@@ -37,13 +46,18 @@ fn main() {
 short of 1 egg
 ```
 
-[demo/main.stet](demo/main.stet) also has ranks, a final rule and a tie. To try it, run
-`stet build demo/main.stet -o tmp/demo && tmp/demo`.
+Each line is something to take from stock, followed by what it stands in for and the rule's name.
+The buttermilk is replaced by a *kit*, which is several parts that are used together. There's no
+lemon for that kit, so vinegar stands in for it in turn, which makes a *chain* of two steps.
+
+[demo/main.stet](demo/main.stet) also has ranks, a final rule and a *tie*, which is a set of
+replacements that are made together or not at all. To try it, run `stet run demo/main.stet`.
 
 ## Rules
 
 Quantities are whole numbers, so choose a small enough unit for each item, such as grams. Items and
-tags are compared exactly as they're spelled.
+tags are compared exactly as they're spelled. A context is a list of tags, such as "cake", that say
+what the items are for. A `Rule` has these fields:
 
 | Field | Meaning | Default |
 |-|-|-|
@@ -62,7 +76,7 @@ tie. One rulebook serves any number of plans.
 ## Plans
 
 `plan(book, needs, context, stock)` returns:
-- `lines`, the revised list. Each has an `item`, a `quantity`, the position of the `need` that it
+- `lines`, which are the revised list. Each has an `item`, a `quantity`, the position of the `need` that it
   serves, and a `chain` of steps from the needed item, each with `rule`, `from`, `to` and
   `is_backward`.
 - `shortages`, with the `need`, `item` and `quantity` that nothing covers.
@@ -70,7 +84,7 @@ tie. One rulebook serves any number of plans.
 
 A need can add tags of its own to the context, as in `Need("butter", 90, ["pastry"])`.
 
-It chooses like this:
+The package chooses stand-ins like this:
 1. Every need takes its own item from stock, before anything is used as a stand-in.
 2. In the list's order, each need that's still short takes what is one step away, then what is two
    steps away, and so on, until it's covered or has reached its limit. One need may mix several
@@ -84,9 +98,9 @@ It chooses like this:
    it can't, or one of its items isn't on the list, it's left alone.
 
 You're never short of something that allowed, untied rules could cover from plentiful items alone,
-whatever scraps of other items there are. Plentiful means more than any plan could use. Where every
-item is plentiful or out of stock, no untied need gets a longer chain than it has to. For a need
-with a limit, both hold for as much as may be replaced.
+whatever scraps of other items there are. An item is plentiful if there's more of it than the rules
+could call for. Where every item is plentiful or out of stock, no untied need gets a longer chain
+than it has to. For a need with a limit, both hold for as much as may be replaced.
 
 ## Bills of materials
 
@@ -100,8 +114,8 @@ the need and that it can reach. They're a plain bill if:
 
 Parts may be shared, there may be stock at any level, and other rules in the rulebook make no
 difference. Needs still get their own items first, and then take their turns in the list's order.
-As with any rules, one step can't call for more of a part than an Int holds, and a chain has to
-[fit on the stack](#limits).
+As with any rules, [the Int and the stack](#very-large-quantities-and-very-long-chains) still bound
+a plain bill.
 
 ## Limiting a need's stand-ins
 
@@ -209,76 +223,100 @@ other that needs nothing is one lot with no lines.
 A need's limit is for one unit. A lot's limit is that times its units, and so is the limit for the
 unbuilt units below. No limit, however large, makes the call fail.
 
-The shortages are a buying list, and count on nothing twice. After every order has had its turn,
-each order's unbuilt units are planned on paper as one plain list. That uses the leftover, less what
-earlier orders' unbuilt units took on paper, and doesn't change `leftover`.
+The shortages say what the unbuilt units lack, and count on nothing twice. After every order has had
+its turn, each order's unbuilt units are planned on paper as one plain list. That uses the leftover,
+less what earlier orders' unbuilt units took on paper, and doesn't change `leftover`. They're a
+guide to what to buy, but [not an exact one](#an-orders-shortages-arent-an-exact-buying-list).
 
-**Where ties or needs compete, unbuilt units may show no shortage,** since the plan on paper has
-other quantities and other stock, and may choose differently. So go by `unbuilt` to see whether an
-order is complete.
+## Limits that affect an answer
 
-## Limits
+In these examples, `a > b + 2 c` is a rule that lets one b and two c together stand in for one a.
 
-A plan follows your priorities, and isn't an optimizer. So where stock is scarce, a shortage doesn't
-always mean that no plan exists. No need gives up a stand-in for a later one, so list the important
-needs first. Stock that a tie frees goes to later needs first, and then to earlier short ones.
+### A shortage doesn't always mean that the stock is too small
 
-Unless its rules are a [plain bill](#bills-of-materials), a need can also be short by itself:
+No need gives up a stand-in for a later one, so list the important needs first. Stock that a tie
+frees goes to later needs first, and then to earlier short ones.
+
+Unless its rules are a [plain bill](#bills-of-materials), a need can also be short beside enough
+stock when it's the only need on the list:
 - A kit's parts, like a tie's needs, choose in order. With `a > b + c`, `b > x`, `b > y` and
   `c > x`, one x and one y don't make an a, since b takes the x.
 - Inside a chain, a kit is asked for all that's missing, so its first part can starve the rest. With
   `top > 2 a`, `a > b + c`, `b > d`, `c > d`, `a > e` and `e > f`, two d and an f don't make a top.
+- It can happen with no kit at all, and more stock can then cover less. With `a > 2 b`, `b > 2 z`,
+  `b > c` and `2 c > z`, one a is covered from one z or from three. From two z it's short, since the
+  shorter chain spends both on the first b.
 - Where many kits or uneven ratios lead into each other, there can be too many ways to combine the
   scarce stock. The search then stops looking for the smallest stocks, for that need. So the need
   may get a longer chain, or be short of what they could have covered, even all of it. The plan
   doesn't say when that happens.
 
-The rules themselves can't say everything:
-- A rule that would call for more of a part than an Int holds replaces only as much as fits.
+### An order's shortages aren't an exact buying list
+
+- **Unbuilt units may show no shortage,** since the plan on paper has other quantities and other
+  stock, and may choose differently. Because more stock can cover less, that can happen even where
+  no ties or needs compete. So go by `unbuilt` to see whether an order is complete.
+- **Where needs have limits, buying an order's shortages may not complete it,** since earlier needs
+  take their own items first. Say that x can replace a, there's plenty of x, and a unit has two
+  needs, each for 4 a with a limit of 2. From 40 a, an order for 10 units builds 6 and is short 16
+  a. From 56 a, it builds only 9.
+
+### The rules can't say everything
+
 - A tie binds only the list's own needs. Its rules may start a chain but never continue one, and an
   item that it replaced may still be a stand-in or part of a kit. It never replaces part of a need.
 - A context is only tags, so it can't cap how much is replaced. A need's `limit` does that, but for
   all of its rules together.
 
-Time depends on how many rules a short need can reach before it finds stock. With 270,000 rules in
-families of ten items, 50,000 needs took under half a second, and so did one chain of 100,000 steps.
-With 3,000 random rules and kits all looping into each other, 500 needs took up to 2 seconds. Ties
-add to that, since the needs that are still short are searched again after one is made.
+### An order can have a lot for every unit
 
-A plain bill of 12,000 rules with tight stock took up to half a second. Gathering one unit from 300
-steps took under 0.1, and so did 1,000 tied needs for 100 revisions of a part. One short need among
-80 pack sizes usually takes milliseconds, and took up to 1 second with odd packs that couldn't be
-combined.
+This takes unusual rules, and there are two known ways:
+- One unit makes a tie that several wouldn't, and the stock that causes this is always freed again
+  by another tie.
+- The middle of a chain would pass the largest Int for two units. With `a > N b` and `N b > z`,
+  where N is 2^62, an order for 3 units that each need an a is built as three lots of one.
 
-A lot costs two plain plans if all the remaining units fit, and otherwise one more for each halving
-of their number: about 9 in all for 100 units, and 32 for a billion. The stock isn't copied for
-those. A thousand orders for 100 units of 20 needs, with 50,000 items in stock, took from 0.1 to about 2
-seconds, the longest with eleven lots each. An order for a billion units usually takes milliseconds.
-It can take over a second where one plain plan is slow: about 2 seconds at worst with 300 random
-rules looping among 100 items, and 8 beside a dead end of 400,000 steps.
+### Very large quantities and very long chains
 
-Some unusual rules cost much more, so don't plan with rules from someone you don't trust:
-- Time is quadratic in the stand-ins that one need uses, and in ties that each wait for stock from
-  the next. 20,000 such stand-ins took 1 second, and 2,000 such ties took 5.
-- Each length at which a need finds some stock takes a search of its own. A chain of 1,000 steps
-  with stock at every one took under half a second, and about twice that behind a tie. With a kit at
-  each of 2,000 such steps it took 3 seconds. It's worse if that stock is too little to use: 2,000
-  steps with a useless scrap beside each took up to 20 seconds.
-- A tie's needs only share a search if they have the same item and tags. If those 1,000 needs for
-  100 revisions all differ, they take 4 seconds.
-- Where two parts of a kit lead to the same next kit, the chains double at each level, for as long
-  as the stock lasts. 22 such levels took 17 seconds, even though the need ended up short. A plain
-  bill only pays that for the units that it gets, each of whose chains has a line.
-- An order can have a lot for every unit, if one unit makes a tie that several wouldn't, and the
-  stock that causes this is always freed again by another tie.
-- No limit is set on a chain's length, but following one is recursive. With a program's default
+- A rule that would call for more of a part than an Int holds replaces only as much as fits, since
+  no step could state the quantity.
+- No chain is passed over for being long, but following one is recursive. With a program's default
   stack, it panics at about 130,000 steps, and `stet build --stack` gives it more. That only happens
   where there's stock that far away, and a need is still short after every shorter chain, or for a
   tie, after every chain of half the length. Rules that lead to no stock are never followed.
 
+## How long it takes
+
+The time depends mostly on how many rules a short need can reach before it finds stock. These times
+are for a program that was built with `stet build`.
+
+| Input | Time |
+|-|-|
+| 50,000 needs, with 270,000 rules in families of ten items | under 0.5 s |
+| A plain bill of 12,000 rules, with tight stock | up to 0.5 s |
+| One short need among 80 pack sizes that can all be exchanged | milliseconds, and 1 s at worst |
+| 500 needs, with 3,000 random rules and kits that loop into each other | up to 2 s |
+| 1,000 orders for 100 units of 20 needs, with 50,000 items in stock | 0.1 to 2 s |
+
+A lot costs two plain plans if all the remaining units fit, and otherwise one more for each halving
+of their number. That's about 9 plans for 100 units, and 32 for a billion.
+
+Some unusual rules cost much more, so don't plan with rules from someone you don't trust:
+- The time grows with the square of the number of stand-ins that one need uses, and of ties that
+  each wait for stock from the next. 2,000 such ties took 5 seconds.
+- Each length at which a need finds some stock takes a search of its own. A chain of 1,000 steps
+  with stock at every one took under half a second, but 2,000 steps with a useless scrap beside each
+  took up to 20 seconds.
+- A tie's needs only share a search if they have the same item and tags. Over a chain of 100 steps
+  with stock at every one, 1,000 tied needs took 0.1 seconds if they were alike, and 4 if not.
+- Where two parts of a kit lead to the same next kit, the chains double at each level, for as long
+  as the stock lasts. 22 such levels took 17 seconds. A plain bill only pays that for the units that
+  it gets.
+
 ## What's proved
 
-For any rules, needs, context and stock, in every plan that's returned:
+The compiler proves that these hold in every plan that's returned, for any rules, needs, context and
+stock:
 - A one-way substitution is never used backward.
 - A `:final` substitution is never chained, and nothing follows a `:last` one.
 - Replacements tied together are made completely or left alone. If one is made, every need for any
@@ -294,7 +332,7 @@ For any rules, needs, context and stock, in every plan that's returned:
 - Stand-ins never cover more of a need than its limit, though they're still rounded up to whole
   numbers or batches. A need with a limit of 0 gets only the item that it names.
 
-For any orders:
+It also proves these, for any orders:
 - An order's lots and unbuilt units add up to what was ordered.
 - Each lot covers all that its units need, from the stock that the earlier lots leave.
 - Each lot keeps the rules above, as one list. So a limit holds for the lot as a whole, multiplied
@@ -311,6 +349,7 @@ soon a call returns.
 
 ## What's only tested
 
+Tests check the following, on examples and on random problems, but nothing proves them:
 - **The order of preference,** including when a tie has its turn. It has examples, and 140,000 small
   random problems are compared with a slow, plain planner. The plans are the same in all but five,
   where a kit's parts compete for stock. That's rare in those problems. In a trial on long chains of

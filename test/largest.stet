@@ -112,7 +112,7 @@ fn main() {
   make_deep_bill()
   pass_over_dead_end(200_000)
 
-  // A build that isn't optimized fits about twice as many steps on its stack.
+  // A build that isn't optimized fits more steps on its stack.
   pass_over_dead_end(400_000)
   serve_many_families()
   fill_many_orders(1_000, units: 100)
