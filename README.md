@@ -320,8 +320,8 @@ stock:
 - A one-way substitution is never used backward.
 - A `:final` substitution is never chained, and nothing follows a `:last` one.
 - Replacements tied together are made completely or left alone. If one is made, every need for any
-  of the tie's items is wholly replaced through the tie's rule. That binds only the list's own needs,
-  so a replaced item may still be used as a stand-in.
+  of the tie's items is wholly replaced through the tie's rule. That binds only the list's own
+  needs, so a replaced item may still be used as a stand-in.
 - The revised list never uses more of anything than is in stock, and `leftover` is exactly the rest.
 - Each chain leads from the needed item to the line's item. Each step is one of your rules, is
   allowed in that need's context, and states the quantity that the rule's ratio calls for.

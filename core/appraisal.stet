@@ -34,7 +34,8 @@ pub type Appraisal {
 
 // Works outward from a supply, starting with these links, until there might be stock enough for
 // this much more of it. It may stop early, at the length that it has got to.
-pub fn Appraisal.new(
+// It's inline to save stack, as walk.stet explains.
+pub inline fn Appraisal.new(
   walk: Walk,
   shelf: Shelf,
   supply: Supply,

@@ -36,7 +36,8 @@ data Item {
 data Way { place: Size, lacking: Size }
 
 // Surveys the chains that could add to a supply, starting with these links, to this depth or more.
-pub fn Survey.new(
+// It's inline to save stack, as walk.stet explains.
+pub inline fn Survey.new(
   walk: Walk,
   shelf: Shelf,
   supply: Supply,

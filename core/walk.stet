@@ -1,9 +1,11 @@
 // Follows a link's chains depth first, up to a given length, and draws the stock that they reach.
 //
 // Each step of a chain takes a call of `extend`, `grow` and `follow`, so their frames set the
-// longest chain that fits on the stack. `grow` is inline so that they share one.
+// longest chain that fits on the stack. `grow` is inline so that they share one. `Survey.new` and
+// `Appraisal.new` are inline for the opposite reason: that makes `add_survey` and `appraise` too
+// large to be inlined themselves, which would put their locals in the frame of every step.
+// test/optimized.sh checks that a long chain still fits.
 
-import hint
 import ./appraisal { Appraisal }
 import ./length { Length, endless, one_longer }
 import ./round { Round }
@@ -259,8 +261,6 @@ pub fn Walk.appraise(
 ) -> Length {
   claim @has_same_rules(old self)
 
-  // Inlined into `grow`, an appraisal would take up stack at every step of a chain.
-  hint.no_inline()
   appraisal = Appraisal(self, shelf, supply, more, first else @book.links_after(supply.item))
   if edit @asked is some(asked) { asked.extend(appraisal.links) }
   appraisal.length
@@ -269,8 +269,6 @@ pub fn Walk.appraise(
 pub fn Walk.add_survey(edit self, shelf: Shelf, supply: Supply, links: [LinkId], depth: Length) {
   claim @has_same_rules(old self)
 
-  // Inlined into `follow`, a survey would take up stack at every step of a chain.
-  hint.no_inline()
   survey = Survey(self, shelf, supply, links, depth)
   if edit @asked is some(asked) { asked.extend(survey.links) }
   @round.surveys.push(survey)
